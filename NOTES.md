@@ -1,0 +1,15 @@
+# Notes
+
+## Open questions about the spec
+- **What is a "product"?** Some books use the word for the common refinement. The spec lists the two separately, so here it's the Cartesian product: a grouping of all pairs `(x, y)`, in which two pairs are together when both of their halves are.
+- **Which "distances"?** The spec only names disputed pairs. The package also gives the fewest items that have to move, and the variation of information.
+- **What if two groupings don't have the same items?** The spec assumes that they do. Comparing or combining them fails and names an item that only one has, so that a missing customer is never silently dropped. `==` just says false.
+
+## Rules that must always hold
+1. Every item that I put in is in exactly one group, and no group is empty.
+2. Two groupings are equal exactly when they have the same items and put the same ones together. Names and order never matter.
+3. The common refinement keeps two items together exactly when both groupings do. The common coarsening keeps together what either does, and joins nothing that it doesn't have to.
+4. It doesn't matter in which order I refine several groupings, or in which order I coarsen them.
+5. If I'm told that one grouping doesn't subdivide another, I get a pair that really shows it. If I'm told that it does, there's no such pair.
+6. Each disputed pair is counted once, and no other pair is.
+7. Each group of either grouping is reported exactly once, as unchanged, split, merged or tangled.
