@@ -142,3 +142,88 @@ pub fn Grouping.groups(self) -> List<List<T>> {
 Grouping<T: Shown> is Shown {
   fn text(self) -> Text { "{@groups()}" }
 }
+
+// Two groupings are equal if they have the same items, and put the same ones together.
+Grouping<T> is Equal {
+  fn equals(self, other: Self) -> Bool {
+    claim result == (@has_same_items(other) and @is_within(other) and other.is_within(self))
+
+    theirs = @align(other) catch _ { return false }
+    @numbering.pair_split_by(theirs) is none and theirs.pair_split_by(@numbering) is none
+  }
+}
+
+// Two groupings can only be compared or combined if they have the same items. This names one that
+// only one of them has. The first is the one whose method was called.
+pub type DifferentItems<T: Owned> = only_in_first(T) | only_in_second(T)
+
+DifferentItems<T: Shown> is Shown {
+  fn text(self) -> Text {
+    match self {
+      :only_in_first(item) => "{item} is only in the first grouping"
+      :only_in_second(item) => "{item} is only in the second grouping"
+    }
+  }
+}
+
+// A `no` has two items that are together in the first grouping and apart in the second.
+pub type Subdivides<T: Owned> = yes | no(T, T)
+
+// Says whether each of these groups is inside one of `other`'s. A grouping subdivides itself.
+pub fn Grouping.subdivides(self, other: Grouping<T>) -> Subdivides<T> fails DifferentItems<T> {
+  claim succeeds == @has_same_items(other)
+  claim if succeeds and result is :yes { @is_within(other) }
+  claim if succeeds and result is :no(a, b) { @together(a, b) and not other.together(a, b) }
+
+  (i, j) = @numbering.pair_split_by(@align(other)) else return :yes
+  :no(@members.key_at(i), @members.key_at(j))
+}
+
+// Returns `other`'s groups in terms of this grouping's positions.
+fn Grouping.align(self, other: Grouping<T>) -> Numbering fails DifferentItems<T> {
+  claim succeeds == @has_same_items(other)
+  claim if fails :only_in_first(item) { @has(item) and not other.has(item) }
+  claim if fails :only_in_second(item) { other.has(item) and not @has(item) }
+  claim if succeeds { result.size() == @size() }
+  claim if succeeds {
+    every i in 0..@size() {
+      every j in 0..@size() {
+        result.together(i, j) == other.together(@members.key_at(i), @members.key_at(j))
+      }
+    }
+  }
+
+  var labels = List<Size>()
+  for at in 0..@size() {
+    invariant labels.size == at
+    invariant every i in 0..at { other.group_index(@members.key_at(i)) == labels[i] }
+
+    item = @members.key_at(at)
+    labels.push(other.group_index(item) else fail :only_in_first(item))
+  }
+
+  // It has all of these items, so it can only have others if it's larger.
+  if other.size() > @size() {
+    for item in other.members.value {
+      if not @has(item) { fail :only_in_second(item) }
+    }
+  }
+
+  proof pigeonhole(@members.keys(), item => item, other.members.keys())
+  Numbering.of(labels)
+}
+
+// The claims are written in terms of these definitions, which are never compiled.
+
+pub spec fn Grouping.has_same_items(self, other: Grouping<T>) -> Bool {
+  every item: T { @has(item) == other.has(item) }
+}
+
+// Whether all items that are together here are together in `other` too.
+pub spec fn Grouping.is_within(self, other: Grouping<T>) -> Bool {
+  every a: T {
+    every b: T {
+      if @together(a, b) { other.together(a, b) }
+    }
+  }
+}

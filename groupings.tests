@@ -31,3 +31,28 @@ test "items needn't have an order" {
   accounts = Grouping<Account>.of([[:guest, :member("ann")], [:member("bo")]])
   expect accounts.together(:member("ann"), :guest)
 }
+
+test "names and order don't affect equality" {
+  sales = Grouping<Text>.of_labels([("ann", "north"), ("bo", "north"), ("cy", "south")])
+  expect sales == Grouping<Text>.of_labels([("cy", 1), ("bo", 2), ("ann", 2)])
+  expect sales == Grouping<Text>.of([["cy"], ["bo", "ann"]])
+  expect sales != Grouping<Text>.of([["ann"], ["bo", "cy"]])
+}
+
+test "groupings of different items are unequal, and can't be compared" {
+  small = Grouping.of([[1, 2]])
+  large = Grouping<Int>.of([[1, 2], [3]])
+  expect small != large and large != small and small != Grouping.of([[1, 3]])
+  expect small.subdivides(large) fails :only_in_second(3)
+  expect large.subdivides(small) fails :only_in_first(3)
+  expect small.subdivides(Grouping.of([[1, 3]])) fails :only_in_first(2)
+  expect "{DifferentItems.only_in_first(2)}" == "2 is only in the first grouping"
+  expect "{DifferentItems.only_in_second(3)}" == "3 is only in the second grouping"
+}
+
+test "a grouping that doesn't subdivide another names a pair that shows it" {
+  fine = Grouping<Int>.of([[1], [2, 3], [4]])
+  coarse = Grouping<Int>.of([[4], [1, 2, 3]])
+  expect fine.subdivides(coarse) == :yes and fine.subdivides(fine) == :yes
+  expect coarse.subdivides(fine) == :no(1, 2)
+}

@@ -69,3 +69,31 @@ pub fn Numbering.gather<T: Equal + Copy>(self, values: [T]) -> List<List<T>> {
 
   groups
 }
+
+// Returns two positions that are together here and apart in `other`, if there are any.
+pub fn Numbering.pair_split_by(self, other: Numbering) -> (Size, Size)? {
+  require other.size() == @size()
+  claim if result is some((i, j)) {
+    i < @size() and j < @size() and @together(i, j) and not other.together(i, j)
+  }
+
+  claim if result is none { @is_within(other) }
+
+  for at, group in @group_at {
+    invariant every i in 0..at { other.together(@firsts[@group_at[i]], i) }
+
+    first = @firsts[group]
+    if not other.together(first, at) { return (first, at) }
+  }
+
+  none
+}
+
+// Whether each group here is inside one group of `other`.
+pub spec fn Numbering.is_within(self, other: Numbering) -> Bool {
+  other.group_at.size == @group_at.size and every i in 0..@group_at.size {
+    every j in 0..@group_at.size {
+      if @group_at[i] == @group_at[j] { other.group_at[i] == other.group_at[j] }
+    }
+  }
+}

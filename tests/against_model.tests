@@ -1,0 +1,26 @@
+// Compares the package with the model, as a user sees it.
+import ./model { Model, Rows, all_models, real, split_pairs }
+
+test "every two groupings of up to five items agree with the model" {
+  for size in 0..=5 {
+    models = all_models(size)
+    for i, first in models {
+      for j, second in models { check_all(first, second, i * models.size + j) }
+    }
+  }
+}
+
+test "larger groupings agree with the model" (rows: Rows, seed: u16) {
+  check_all(rows.map(row => Int(row.first)), rows.map(row => Int(row.second)), seed)
+}
+
+fn check_all(first: Model, second: Model, seed: Int) {
+  a = real(first, seed)
+  b = real(second, seed + 1)
+  expect a == real(first.map(name => 100 - name), seed + 2)
+  expect (a == b) == (split_pairs(first, second) == 0 and split_pairs(second, first) == 0)
+  match a.subdivides(b) {
+    :yes => expect split_pairs(first, second) == 0
+    :no(x, y) => expect first[x] == first[y] and second[x] != second[y]
+  }
+}

@@ -1,0 +1,47 @@
+// A slow, plain model of groupings, written from the spec. It calls nothing of the package's,
+// except to build the real grouping that a model stands for.
+import groupings { Grouping }
+import random
+
+// The items are 0, 1, 2 and so on, and this is the name of each one's group.
+pub type Model = List<Int>
+
+// One item's group in each of three groupings. There are few names, so that groups overlap.
+pub type Row { first: Name, second: Name, third: Name }
+type Name = Int where 0 <= it < 6
+pub type Rows = List<Row> where it.size <= 24
+
+// Builds the real grouping, with its items in an order that the seed chooses.
+pub fn real(model: Model, seed: Int) -> Grouping<Int> {
+  var rows = List.filled_by(model.size, item => (Int(item), model[item]))
+  var rng = random.new(u64.wrap(seed))
+  rng.shuffle(edit rows)
+  Grouping.of_labels(rows) catch _ { panic("a model has one name for each item") }
+}
+
+// Every way to group this many items, once each.
+pub fn all_models(size: Size) -> List<Model> {
+  var models: List<Model> = [[]]
+  for _ in 0..size {
+    models = models.flat_map(model => {
+      unused = (model.max() else -1) + 1
+      List.filled_by(unused + 1, name => model + [Int(name)])
+    })
+  }
+
+  models
+}
+
+expect [0, 1, 2, 3, 4, 5].map(size => all_models(size).size) == [1, 1, 2, 5, 15, 52]
+
+// The number of pairs that are together in the first and apart in the second.
+pub fn split_pairs(first: Model, second: Model) -> Int {
+  var count = 0
+  for b in 0..first.size {
+    for a in 0..b {
+      if first[a] == first[b] and second[a] != second[b] { count += 1 }
+    }
+  }
+
+  count
+}
