@@ -179,6 +179,50 @@ pub fn Grouping.subdivides(self, other: Grouping<T>) -> Subdivides<T> fails Diff
   :no(@members.key_at(i), @members.key_at(j))
 }
 
+// The groups that both support: two items are together only if they're together in both.
+pub fn Grouping.common_refinement(self, other: Grouping<T>) -> Grouping<T> fails DifferentItems<T> {
+  claim succeeds == @has_same_items(other)
+  claim if succeeds { @has_same_items(result) }
+  claim if succeeds {
+    every a: T {
+      every b: T {
+        result.together(a, b) == (@together(a, b) and other.together(a, b))
+      }
+    }
+  }
+
+  Grouping { members: @members, numbering: @numbering.meet(@align(other)) }
+}
+
+// The groups formed by trusting either: two items are together if a chain of items leads from one
+// to the other, in which each neighboring pair is together in one grouping or the other.
+pub fn Grouping.common_coarsening(self, other: Grouping<T>) -> Grouping<T> fails DifferentItems<T> {
+  claim succeeds == @has_same_items(other)
+  claim if succeeds {
+    @has_same_items(result) and @is_within(result) and other.is_within(result)
+  }
+
+  // It joins nothing that it doesn't have to.
+  claim if succeeds {
+    every bound: Grouping<T> {
+      if @is_within(bound) and other.is_within(bound) { result.is_within(bound) }
+    }
+  }
+
+  theirs = @align(other)
+  joined = Grouping { members: @members, numbering: @numbering.join(theirs) }
+  prove every bound: Grouping<T> {
+    if @is_within(bound) and other.is_within(bound) { joined.is_within(bound) }
+  } by {
+    spec labels = @members.keys().map(item => bound.group_index(item) else 0)
+    prove @numbering.is_within(labels)
+    prove theirs.is_within(labels)
+    prove joined.numbering.is_within(labels)
+  }
+
+  joined
+}
+
 // Returns `other`'s groups in terms of this grouping's positions.
 fn Grouping.align(self, other: Grouping<T>) -> Numbering fails DifferentItems<T> {
   claim succeeds == @has_same_items(other)

@@ -56,3 +56,12 @@ test "a grouping that doesn't subdivide another names a pair that shows it" {
   expect fine.subdivides(coarse) == :yes and fine.subdivides(fine) == :yes
   expect coarse.subdivides(fine) == :no(1, 2)
 }
+
+test "refining keeps what both support, and coarsening follows chains through either" {
+  first = Grouping<Int>.of([[1, 2, 3], [4, 5], [6], [7]])
+  second = Grouping<Int>.of([[7], [6, 5], [4, 3], [2, 1]])
+  expect first.common_refinement(second).groups() == [[1, 2], [3], [4], [5], [6], [7]]
+  expect first.common_coarsening(second).groups() == [[1, 2, 3, 4, 5, 6], [7]]
+  expect first.common_refinement(Grouping.of([[1]])) fails :only_in_first(2)
+  expect Grouping.of([[1]]).common_coarsening(first) fails :only_in_second(2)
+}

@@ -1,6 +1,8 @@
 // Groupings of the positions 0, 1, 2 and so on. The algorithms work on these, so that they never
 // have to hash, compare or copy a caller's items.
 
+import graph { UnionFind }
+
 // Gives each position the number of its group. Groups are numbered from 0, in the order of their
 // first positions.
 pub type Numbering { pub readonly group_at: List<Size>, pub readonly firsts: List<Size> }
@@ -77,23 +79,73 @@ pub fn Numbering.pair_split_by(self, other: Numbering) -> (Size, Size)? {
     i < @size() and j < @size() and @together(i, j) and not other.together(i, j)
   }
 
-  claim if result is none { @is_within(other) }
+  claim if result is none { @is_within(other.group_at) }
 
-  for at, group in @group_at {
-    invariant every i in 0..at { other.together(@firsts[@group_at[i]], i) }
+  for at in 0..@size() {
+    invariant every i in 0..at { other.together(@first_with(i), i) }
 
-    first = @firsts[group]
+    first = @first_with(at)
     if not other.together(first, at) { return (first, at) }
   }
 
   none
 }
 
-// Whether each group here is inside one group of `other`.
-pub spec fn Numbering.is_within(self, other: Numbering) -> Bool {
-  other.group_at.size == @group_at.size and every i in 0..@group_at.size {
-    every j in 0..@group_at.size {
-      if @group_at[i] == @group_at[j] { other.group_at[i] == other.group_at[j] }
+// The common refinement.
+pub fn Numbering.meet(self, other: Numbering) -> Numbering {
+  require other.size() == @size()
+  claim result.size() == @size()
+  claim every i in 0..@size() {
+    every j in 0..@size() {
+      result.together(i, j) == (@together(i, j) and other.together(i, j))
+    }
+  }
+
+  Numbering.of(List.filled_by(@size(), at => (@group_at[at], other.group_at[at])))
+}
+
+// The common coarsening.
+pub fn Numbering.join(self, other: Numbering) -> Numbering {
+  require other.size() == @size()
+  claim @is_within(result.group_at) and other.is_within(result.group_at)
+  claim every labels: List<Size> {
+    if @is_within(labels) and other.is_within(labels) { result.is_within(labels) }
+  }
+
+  // Each position is linked to the first of its group on either side.
+  var linked = UnionFind.new()
+  for at in 0..@size() {
+    invariant every i in 0..at {
+      linked.smallest_in_set(i) == linked.smallest_in_set(@first_with(i))
+        and linked.smallest_in_set(i) == linked.smallest_in_set(other.first_with(i))
+    }
+
+    invariant every i in 0..@size() { 0 <= linked.smallest_in_set(i) < @size() }
+    invariant every labels: List<Size> {
+      if @is_within(labels) and other.is_within(labels) {
+        every i in 0..@size() { labels[linked.smallest_in_set(i)] == labels[i] }
+      }
+    }
+
+    _ = linked.union(at, @first_with(at))
+    _ = linked.union(at, other.first_with(at))
+  }
+
+  Numbering.of(linked.labels(@size()))
+}
+
+// The first position in the same group as this one.
+fn Numbering.first_with(self, at: Size) -> Size {
+  require at < @size()
+
+  @firsts[@group_at[at]]
+}
+
+// Whether the positions of each group all have the same label.
+pub spec fn Numbering.is_within(self, labels: [Size]) -> Bool {
+  labels.size == @group_at.size and every i in 0..labels.size {
+    every j in 0..labels.size {
+      if @group_at[i] == @group_at[j] { labels[i] == labels[j] }
     }
   }
 }

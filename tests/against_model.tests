@@ -1,5 +1,5 @@
 // Compares the package with the model, as a user sees it.
-import ./model { Model, Rows, all_models, real, split_pairs }
+import ./model { Model, Rows, all_models, coarsened, real, refined, split_pairs }
 
 test "every two groupings of up to five items agree with the model" {
   for size in 0..=5 {
@@ -19,6 +19,8 @@ fn check_all(first: Model, second: Model, seed: Int) {
   b = real(second, seed + 1)
   expect a == real(first.map(name => 100 - name), seed + 2)
   expect (a == b) == (split_pairs(first, second) == 0 and split_pairs(second, first) == 0)
+  expect a.common_refinement(b) == real(refined(first, second), seed)
+  expect a.common_coarsening(b) == real(coarsened(first, second), seed)
   match a.subdivides(b) {
     :yes => expect split_pairs(first, second) == 0
     :no(x, y) => expect first[x] == first[y] and second[x] != second[y]

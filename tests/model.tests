@@ -45,3 +45,27 @@ pub fn split_pairs(first: Model, second: Model) -> Int {
 
   count
 }
+
+// Names each item after the first one that's with it in both.
+pub fn refined(first: Model, second: Model) -> Model {
+  List.filled_by(first.size, item => {
+    var earliest = 0
+    while first[earliest] != first[item] or second[earliest] != second[item] { earliest += 1 }
+    earliest
+  })
+}
+
+// Starts from the first, and merges two groups whenever the second has a pair that spans them.
+pub fn coarsened(first: Model, second: Model) -> Model {
+  var merged = copy first
+  for b in 0..first.size {
+    for a in 0..b {
+      if second[a] == second[b] {
+        (kept, dropped) = (merged[a], merged[b])
+        merged = merged.map(name => if name == dropped { kept } else { name })
+      }
+    }
+  }
+
+  merged
+}
