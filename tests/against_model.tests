@@ -26,3 +26,11 @@ fn check_all(first: Model, second: Model, seed: Int) {
     :no(x, y) => expect first[x] == first[y] and second[x] != second[y]
   }
 }
+
+test "refining and coarsening can be done in any order" (rows: Rows, seed: u16) {
+  a = real(rows.map(row => Int(row.first)), seed)
+  b = real(rows.map(row => Int(row.second)), Int(seed) + 1)
+  c = real(rows.map(row => Int(row.third)), Int(seed) + 2)
+  expect a.common_refinement(b).common_refinement(c) == c.common_refinement(b).common_refinement(a)
+  expect a.common_coarsening(b).common_coarsening(c) == c.common_coarsening(b).common_coarsening(a)
+}

@@ -1,0 +1,45 @@
+// Laws about several calls. Each is a function that makes the calls, and is proved to return true.
+// This file is only here for its proofs, and the package's users can't import it.
+import ./groupings { Grouping }
+
+// Generic code is proved for the types that it's given.
+type Customers = Grouping<Text>
+
+pub proof fn equality_only_sees_items_and_pairs(a: Customers, b: Customers) {
+  spec same_pairs = every x: Text {
+    every y: Text { a.together(x, y) == b.together(x, y) }
+  }
+
+  claim (a == b) == (a.has_same_items(b) and same_pairs)
+}
+
+pub fn refining_is_commutative(a: Customers, b: Customers) -> Bool {
+  claim if a.has_same_items(b) { succeeds and result }
+
+  a.common_refinement(b) == b.common_refinement(a)
+}
+
+pub fn refining_is_associative(a: Customers, b: Customers, c: Customers) -> Bool {
+  claim if a.has_same_items(b) and a.has_same_items(c) { succeeds and result }
+
+  a.common_refinement(b).common_refinement(c) == a.common_refinement(b.common_refinement(c))
+}
+
+pub fn coarsening_is_commutative(a: Customers, b: Customers) -> Bool {
+  claim if a.has_same_items(b) { succeeds and result }
+
+  a.common_coarsening(b) == b.common_coarsening(a)
+}
+
+pub fn coarsening_is_associative(a: Customers, b: Customers, c: Customers) -> Bool {
+  claim if a.has_same_items(b) and a.has_same_items(c) { succeeds and result }
+
+  a.common_coarsening(b).common_coarsening(c) == a.common_coarsening(b.common_coarsening(c))
+}
+
+// Reconciling two groupings that agree never invents a difference.
+pub fn agreement_changes_nothing(a: Customers, b: Customers) -> Bool {
+  claim if a == b { succeeds and result }
+
+  a.common_refinement(b) == a and a.common_coarsening(b) == a and a.subdivides(b) is :yes
+}
