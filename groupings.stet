@@ -98,6 +98,37 @@ pub fn Grouping.of(groups: [List<T>]) -> Grouping<T> fails InTwoGroups<T> {
   Grouping.of_labels(rows)
 }
 
+// Groups the items that have equal keys. A repeated item counts once, and `key` is called once for
+// each distinct item.
+pub fn Grouping.by_key<T: Key + Copy + Owned, Label: Key + Copy, E>(
+  items: [T],
+  key: fn(T) -> Label fails E,
+) -> Grouping<T> fails E {
+  members = Set.of(items)
+  numbering = Numbering.of(members.map(key))
+  Grouping { members: Frozen.of(members), numbering }
+}
+
+// Puts each item in a group of its own. Coarsening with this changes nothing.
+pub fn Grouping.singletons(items: [T]) -> Grouping<T> {
+  claim every item: T { result.has(item) == items.has(item) }
+  claim every a in items {
+    every b in items { result.together(a, b) == (a == b) }
+  }
+
+  Grouping.by_key(items, item => item)
+}
+
+// Puts all the items in one group. Refining with this changes nothing.
+pub fn Grouping.one_group(items: [T]) -> Grouping<T> {
+  claim every item: T { result.has(item) == items.has(item) }
+  claim every a in items {
+    every b in items { result.together(a, b) }
+  }
+
+  Grouping.by_key(items, _ => 0)
+}
+
 // The number of items.
 pub fn Grouping.size(self) -> Size { @members.size }
 
@@ -221,6 +252,18 @@ pub fn Grouping.common_coarsening(self, other: Grouping<T>) -> Grouping<T> fails
   }
 
   joined
+}
+
+// Keeps only the items that are in the list, grouped as they were. To compare two groupings on the
+// items that they share, restrict each to the other's `items()`.
+pub fn Grouping.restricted_to(self, items: [T]) -> Grouping<T> {
+  claim every item: T { result.has(item) == (@has(item) and items.has(item)) }
+  claim every a in items {
+    every b in items { result.together(a, b) == @together(a, b) }
+  }
+
+  wanted = Set.of(items)
+  Grouping.by_key(@items().filter(item => wanted.has(item)), item => @group_index(item))
 }
 
 // Returns `other`'s groups in terms of this grouping's positions.

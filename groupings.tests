@@ -65,3 +65,26 @@ test "refining keeps what both support, and coarsening follows chains through ei
   expect first.common_refinement(Grouping.of([[1]])) fails :only_in_first(2)
   expect Grouping.of([[1]]).common_coarsening(first) fails :only_in_second(2)
 }
+
+test "items can be grouped by a key, each alone or all together" {
+  expect Grouping.by_key([1, 2, 3, 1, 4], n => n % 2).groups() == [[1, 3], [2, 4]]
+  expect Grouping.singletons([1, 2, 1]).groups() == [[1], [2]]
+  expect Grouping.one_group([1, 2, 1]).groups() == [[1, 2]]
+  expect Grouping<Int>.one_group([]).group_count() == 0
+}
+
+data NoKey { item: Int }
+
+test "a key's failure reaches the caller" {
+  expect Grouping.by_key([1, 2], n => if n > 1 { fail NoKey { item: n } } else { n }) fails NoKey {
+    item: 2,
+  }
+}
+
+test "restricting lets two groupings be compared on the items that they share" {
+  first = Grouping<Int>.of([[1, 2, 3], [4]])
+  second = Grouping<Int>.of([[5, 3, 2], [6]])
+  expect first.restricted_to(second.items()).groups() == [[2, 3]]
+  expect first.restricted_to(second.items()) == second.restricted_to(first.items())
+  expect first.restricted_to([]).group_count() == 0
+}
