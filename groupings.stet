@@ -4,6 +4,9 @@ pub module
 
 import ./numbering { Numbering }
 
+// A Set holds no more than this.
+const max_items = (1 << 32) - 1
+
 // Some distinct items, each of which is in exactly one nonempty group. Groups have no names.
 pub type Grouping<T: Key + Copy + Owned> { members: Frozen<Set<T>>, numbering: Numbering }
   // The numbering gives a group to each member's position in the set.
@@ -252,6 +255,43 @@ pub fn Grouping.common_coarsening(self, other: Grouping<T>) -> Grouping<T> fails
   }
 
   joined
+}
+
+// The product of groupings of these sizes would have more items than a grouping can hold.
+pub data ProductTooLarge { first_size: Size, second_size: Size }
+
+ProductTooLarge is Shown {
+  fn text(self) -> Text {
+    "a product of {@first_size} by {@second_size} items would have more than {max_items}"
+  }
+}
+
+// The Cartesian product. Its items are all the pairs of an item from each grouping, and two pairs
+// are together if their first halves are and their second halves are.
+pub fn Grouping.product<T: Key + Copy + Owned, U: Key + Copy + Owned>(
+  self,
+  other: Grouping<U>,
+) -> Grouping<(T, U)> fails ProductTooLarge {
+  claim fails == (@size() * other.size() > max_items)
+  claim if succeeds {
+    every pair: (T, U) { result.has(pair) == (@has(pair.0) and other.has(pair.1)) }
+  }
+
+  claim if succeeds {
+    every a: (T, U) {
+      every b: (T, U) {
+        result.together(a, b) == (@together(a.0, b.0) and other.together(a.1, b.1))
+      }
+    }
+  }
+
+  if i128(@size()) * i128(other.size()) > max_items {
+    fail ProductTooLarge { first_size: @size(), second_size: other.size() }
+  }
+
+  seconds = other.items()
+  pairs = @items().flat_map(first => seconds.map(second => (first, second)))
+  Grouping.by_key(pairs, ((first, second)) => (@group_index(first), other.group_index(second)))
 }
 
 // Keeps only the items that are in the list, grouped as they were. To compare two groupings on the

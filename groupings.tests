@@ -88,3 +88,22 @@ test "restricting lets two groupings be compared on the items that they share" {
   expect first.restricted_to(second.items()) == second.restricted_to(first.items())
   expect first.restricted_to([]).group_count() == 0
 }
+
+test "a product has a group for each two groups" {
+  people = Grouping<Text>.of([["ann", "bo"], ["cy"]])
+  days = Grouping<Int>.of([[1], [6, 7]])
+  expect people.product(days) == Grouping<(Text, Int)>.of([
+    [("ann", 1), ("bo", 1)],
+    [("ann", 6), ("ann", 7), ("bo", 6), ("bo", 7)],
+    [("cy", 1)],
+    [("cy", 6), ("cy", 7)],
+  ])
+  expect people.product(Grouping<Int>.of([])).size() == 0
+}
+
+test "a product that can't be held is refused before it's built" {
+  wide = Grouping.one_group(List.filled_by(65_536, n => n))
+  expect wide.product(wide) fails ProductTooLarge { first_size: 65_536, second_size: 65_536 }
+  expect "{ProductTooLarge { first_size: 65_536, second_size: 65_536 }}"
+    == "a product of 65536 by 65536 items would have more than 4294967295"
+}
