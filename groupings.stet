@@ -2,6 +2,8 @@
 
 pub module
 
+part distances, proofs/pairs
+
 import ./numbering { Numbering }
 
 // A Set holds no more than this.

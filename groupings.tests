@@ -107,3 +107,12 @@ test "a product that can't be held is refused before it's built" {
   expect "{ProductTooLarge { first_size: 65_536, second_size: 65_536 }}"
     == "a product of 65536 by 65536 items would have more than 4294967295"
 }
+
+test "each pair is counted once, by which groupings have it together" {
+  first = Grouping<Int>.of([[1, 2, 3], [4], [5]])
+  second = Grouping<Int>.of([[5], [4, 3], [2, 1]])
+  expect first.pair_counts(second)
+    == PairCounts { together_in_both: 1, only_in_first: 2, only_in_second: 1, apart_in_both: 6 }
+  expect first.disputed_pairs(second) == 3 and first.disputed_pairs(first) == 0
+  expect first.disputed_pairs(Grouping.of([[1]])) fails :only_in_first(2)
+}

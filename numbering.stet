@@ -134,6 +134,26 @@ pub fn Numbering.join(self, other: Numbering) -> Numbering {
   Numbering.of(linked.labels(@size()))
 }
 
+// The number of pairs of different positions that are together.
+pub fn Numbering.pair_count(self) -> Int {
+  claim result == range_list(0, @size()).sum(at => @earlier_partners(at))
+
+  var sizes = List.filled(@group_count(), 0), pairs = 0
+  for at, group in @group_at {
+    invariant sizes.size == @group_count()
+    invariant every number, size in sizes {
+      size == range_list(0, at).count(i => @group_at[i] == number)
+    }
+
+    invariant pairs == range_list(0, at).sum(i => @earlier_partners(i))
+
+    pairs += sizes[group]
+    sizes[group] += 1
+  }
+
+  pairs
+}
+
 // The first position in the same group as this one.
 fn Numbering.first_with(self, at: Size) -> Size {
   require at < @size()
@@ -148,4 +168,9 @@ pub spec fn Numbering.is_within(self, labels: [Size]) -> Bool {
       if @group_at[i] == @group_at[j] { labels[i] == labels[j] }
     }
   }
+}
+
+// How many of the positions before this one are in its group.
+pub spec fn Numbering.earlier_partners(self, at: Int) -> Int {
+  range_list(0, at).count(i => @group_at.get(i) == @group_at.get(at))
 }

@@ -1,5 +1,6 @@
 // Compares the package with the model, as a user sees it.
-import ./model { Model, Rows, all_models, coarsened, real, refined, split_pairs }
+import groupings { PairCounts }
+import ./model { Model, Rows, all_models, coarsened, count_pairs, real, refined, split_pairs }
 
 test "every two groupings of up to five items agree with the model" {
   for size in 0..=5 {
@@ -21,6 +22,14 @@ fn check_all(first: Model, second: Model, seed: Int) {
   expect (a == b) == (split_pairs(first, second) == 0 and split_pairs(second, first) == 0)
   expect a.common_refinement(b) == real(refined(first, second), seed)
   expect a.common_coarsening(b) == real(coarsened(first, second), seed)
+  expect a.disputed_pairs(b) == split_pairs(first, second) + split_pairs(second, first)
+  expect a.pair_counts(b) == PairCounts {
+    together_in_both: count_pairs(first, second, (true, true)),
+    only_in_first: count_pairs(first, second, (true, false)),
+    only_in_second: count_pairs(first, second, (false, true)),
+    apart_in_both: count_pairs(first, second, (false, false)),
+  }
+
   match a.subdivides(b) {
     :yes => expect split_pairs(first, second) == 0
     :no(x, y) => expect first[x] == first[y] and second[x] != second[y]

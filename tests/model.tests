@@ -35,11 +35,14 @@ pub fn all_models(size: Size) -> List<Model> {
 expect [0, 1, 2, 3, 4, 5].map(size => all_models(size).size) == [1, 1, 2, 5, 15, 52]
 
 // The number of pairs that are together in the first and apart in the second.
-pub fn split_pairs(first: Model, second: Model) -> Int {
+pub fn split_pairs(first: Model, second: Model) -> Int { count_pairs(first, second, (true, false)) }
+
+// `together` says whether the pairs to count are together in the first, and in the second.
+pub fn count_pairs(first: Model, second: Model, together: (Bool, Bool)) -> Int {
   var count = 0
   for b in 0..first.size {
     for a in 0..b {
-      if first[a] == first[b] and second[a] != second[b] { count += 1 }
+      if (first[a] == first[b], second[a] == second[b]) == together { count += 1 }
     }
   }
 

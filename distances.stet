@@ -1,0 +1,59 @@
+// Measures of how far apart two groupings of the same items are.
+
+part of groupings
+
+// All the unordered pairs of different items, by which groupings have them together.
+pub data PairCounts {
+  together_in_both: Int,
+  only_in_first: Int,
+  only_in_second: Int,
+  apart_in_both: Int,
+}
+
+// The number of pairs of items that are together in one grouping and apart in the other.
+pub fn Grouping.disputed_pairs(self, other: Grouping<T>) -> Int fails DifferentItems<T> {
+  claim succeeds == @has_same_items(other)
+  claim if succeeds {
+    result == @count_pairs(other, true, false) + @count_pairs(other, false, true)
+  }
+
+  counts = @pair_counts(other)
+  counts.only_in_first + counts.only_in_second
+}
+
+// Counts the pairs that two groupings agree and disagree on, without visiting each pair. Scores
+// such as the Rand index, or pairwise precision and recall, are ratios of these.
+pub fn Grouping.pair_counts(self, other: Grouping<T>) -> PairCounts fails DifferentItems<T> {
+  claim succeeds == @has_same_items(other)
+  claim if succeeds { result.together_in_both == @count_pairs(other, true, true) }
+  claim if succeeds { result.only_in_first == @count_pairs(other, true, false) }
+  claim if succeeds { result.only_in_second == @count_pairs(other, false, true) }
+  claim if succeeds { result.apart_in_both == @count_pairs(other, false, false) }
+
+  theirs = @align(other)
+  common = @numbering.meet(theirs)
+  proof totals_agree(self, other, theirs, common, @size())
+
+  together_in_both = common.pair_count()
+  only_in_first = @numbering.pair_count() - together_in_both
+  only_in_second = theirs.pair_count() - together_in_both
+
+  // The product can be too large for an Int, though half of it can't.
+  all_pairs = Int(i128(@size()) * i128(@size() - 1) / 2)
+  apart_in_both = all_pairs - together_in_both - only_in_first - only_in_second
+  PairCounts { together_in_both, only_in_first, only_in_second, apart_in_both }
+}
+
+// Looks at each pair of items once, and counts those that are together or apart as asked.
+pub spec fn Grouping.count_pairs(self, other: Grouping<T>, here: Bool, there: Bool) -> Int {
+  range_list(0, @size()).sum(at => @count_earlier(other, at, here, there))
+}
+
+// The same, for the pairs of the item at this position and an earlier one.
+spec fn Grouping.count_earlier(self, other: Grouping<T>, at: Int, here: Bool, there: Bool) -> Int {
+  items = @members.keys()
+  last = items.get(at) else return 0
+  range_list(0, at).count(i => {
+    @together(items[i], last) == here and other.together(items[i], last) == there
+  })
+}
