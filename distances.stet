@@ -44,6 +44,23 @@ pub fn Grouping.pair_counts(self, other: Grouping<T>) -> PairCounts fails Differ
   PairCounts { together_in_both, only_in_first, only_in_second, apart_in_both }
 }
 
+// The variation of information, in bits: what each grouping says about a random item that the other
+// doesn't. It's 0 for equal groupings, and at most log2 of the number of items.
+pub fn Grouping.variation_of_information(self, other: Grouping<T>) -> F64 fails DifferentItems<T> {
+  theirs = @align(other)
+  (first_sizes, second_sizes) = (@numbering.group_sizes(), theirs.group_sizes())
+  var terms = @numbering.overlaps(theirs).map(overlap => {
+    shared = F64(overlap.size)
+    first_bits = (F64(first_sizes[overlap.first]) / shared).log2()
+    second_bits = (F64(second_sizes[overlap.second]) / shared).log2()
+    shared / F64(@size()) * (first_bits + second_bits)
+  })
+
+  // Sorting keeps the order of the items from changing how the sum is rounded.
+  terms.sort()
+  math.sum(terms)
+}
+
 // Looks at each pair of items once, and counts those that are together or apart as asked.
 pub spec fn Grouping.count_pairs(self, other: Grouping<T>, here: Bool, there: Bool) -> Int {
   range_list(0, @size()).sum(at => @count_earlier(other, at, here, there))

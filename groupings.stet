@@ -4,6 +4,7 @@ pub module
 
 part distances, proofs/pairs
 
+import math
 import ./numbering { Numbering }
 
 // A Set holds no more than this.

@@ -116,3 +116,11 @@ test "each pair is counted once, by which groupings have it together" {
   expect first.disputed_pairs(second) == 3 and first.disputed_pairs(first) == 0
   expect first.disputed_pairs(Grouping.of([[1]])) fails :only_in_first(2)
 }
+
+test "the variation of information is in bits" {
+  whole = Grouping.one_group([1, 2, 3, 4])
+  halves = Grouping.of([[1, 2], [3, 4]])
+  expect whole.variation_of_information(halves) == 1.0
+  expect halves.variation_of_information(Grouping.of([[1, 3], [2, 4]])) == 2.0
+  expect whole.variation_of_information(Grouping.of([[1]])) fails :only_in_first(2)
+}

@@ -154,6 +154,28 @@ pub fn Numbering.pair_count(self) -> Int {
   pairs
 }
 
+// The number of positions in each group.
+pub fn Numbering.group_sizes(self) -> List<Size> {
+  var sizes = List.filled(@group_count(), Size(0))
+  for group in @group_at { sizes[group] += 1 }
+  sizes
+}
+
+// A group from each of two numberings, and how many positions they share.
+pub data Overlap { first: Size, second: Size, size: Size }
+
+// Each group here with each of `other`'s that it shares a position with.
+pub fn Numbering.overlaps(self, other: Numbering) -> List<Overlap> {
+  require other.size() == @size()
+
+  common = @meet(other)
+  sizes = common.group_sizes()
+  List.filled_by(common.group_count(), group => {
+    at = common.firsts[group]
+    Overlap { first: @group_at[at], second: other.group_at[at], size: sizes[group] }
+  })
+}
+
 // The first position in the same group as this one.
 fn Numbering.first_with(self, at: Size) -> Size {
   require at < @size()

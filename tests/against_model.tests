@@ -1,6 +1,8 @@
 // Compares the package with the model, as a user sees it.
 import groupings { PairCounts }
-import ./model { Model, Rows, all_models, coarsened, count_pairs, real, refined, split_pairs }
+import ./model {
+  Model, Rows, all_models, coarsened, count_pairs, entropy, real, refined, split_pairs,
+}
 
 test "every two groupings of up to five items agree with the model" {
   for size in 0..=5 {
@@ -29,6 +31,12 @@ fn check_all(first: Model, second: Model, seed: Int) {
     only_in_second: count_pairs(first, second, (false, true)),
     apart_in_both: count_pairs(first, second, (false, false)),
   }
+
+  bits = a.variation_of_information(b)
+  expected_bits = 2.0 * entropy(refined(first, second)) - entropy(first) - entropy(second)
+  expect (bits - expected_bits).abs() < 1e-12
+  expect (bits == 0.0) == (a == b)
+  expect bits == b.variation_of_information(a)
 
   match a.subdivides(b) {
     :yes => expect split_pairs(first, second) == 0

@@ -72,3 +72,14 @@ pub fn coarsened(first: Model, second: Model) -> Model {
 
   merged
 }
+
+// The mean number of bits that it takes to name an item's group.
+pub fn entropy(model: Model) -> F64 {
+  var bits = 0.0
+  for name in model {
+    share = F64(model.count(other => other == name)) / F64(model.size)
+    bits -= share.log2() / F64(model.size)
+  }
+
+  bits
+}
