@@ -44,6 +44,13 @@ pub fn Grouping.pair_counts(self, other: Grouping<T>) -> PairCounts fails Differ
   PairCounts { together_in_both, only_in_first, only_in_second, apart_in_both }
 }
 
+// The fewest items that have to move, each to another group or a new one, to turn one grouping into
+// the other. This is also called the transfer distance. It has to search for the best way to pair
+// the groups, so it's much slower than the other distances. Above 2^28 items it may panic.
+pub fn Grouping.fewest_moves(self, other: Grouping<T>) -> Int fails DifferentItems<T> {
+  @size() - matching.most_shared(@numbering, @align(other))
+}
+
 // The variation of information, in bits: what each grouping says about a random item that the other
 // doesn't. It's 0 for equal groupings, and at most log2 of the number of items.
 pub fn Grouping.variation_of_information(self, other: Grouping<T>) -> F64 fails DifferentItems<T> {

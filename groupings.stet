@@ -5,6 +5,7 @@ pub module
 part distances, proofs/pairs
 
 import math
+import ./matching
 import ./numbering { Numbering }
 
 // A Set holds no more than this.

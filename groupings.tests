@@ -124,3 +124,11 @@ test "the variation of information is in bits" {
   expect halves.variation_of_information(Grouping.of([[1, 3], [2, 4]])) == 2.0
   expect whole.variation_of_information(Grouping.of([[1]])) fails :only_in_first(2)
 }
+
+test "the fewest moves don't always keep the largest overlap in place" {
+  first = Grouping<Int>.of([[1, 2, 3, 4, 5], [6, 7]])
+  second = Grouping<Int>.of([[1, 2, 3, 6, 7], [4, 5]])
+  expect first.fewest_moves(second) == 3
+  expect first.fewest_moves(Grouping.singletons(first.items())) == 5
+  expect first.fewest_moves(Grouping.of([[1]])) fails :only_in_first(2)
+}

@@ -1,7 +1,8 @@
 // Compares the package with the model, as a user sees it.
 import groupings { PairCounts }
 import ./model {
-  Model, Rows, all_models, coarsened, count_pairs, entropy, real, refined, split_pairs,
+  Model, Rows, all_models, coarsened, count_pairs, entropy, fewest_moves, real, refined,
+  split_pairs,
 }
 
 test "every two groupings of up to five items agree with the model" {
@@ -31,6 +32,8 @@ fn check_all(first: Model, second: Model, seed: Int) {
     only_in_second: count_pairs(first, second, (false, true)),
     apart_in_both: count_pairs(first, second, (false, false)),
   }
+
+  expect a.fewest_moves(b) == fewest_moves(first, second)
 
   bits = a.variation_of_information(b)
   expected_bits = 2.0 * entropy(refined(first, second)) - entropy(first) - entropy(second)

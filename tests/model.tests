@@ -83,3 +83,30 @@ pub fn entropy(model: Model) -> F64 {
 
   bits
 }
+
+// Tries every way to rename the first's groups after the second's, and counts the items that are
+// left with the wrong name.
+pub fn fewest_moves(first: Model, second: Model) -> Int {
+  groups = Set.of(first).map(name => {
+    List
+      .filled_by(first.size, item => item)
+      .filter(item => first[item] == name)
+      .map(item => second[item])
+  })
+
+  first.size - most_staying(groups, [])
+}
+
+// Each group is the names that its items need. It can take any of those that isn't taken, or none.
+fn most_staying(groups: [List<Int>], taken: [Int]) -> Int {
+  group = groups.first() else return 0
+  var best = most_staying(groups[1..], taken)
+  for name in Set.of(group) {
+    if not taken.has(name) {
+      best =
+        max(best, group.count(needed => needed == name) + most_staying(groups[1..], taken + [name]))
+    }
+  }
+
+  best
+}
