@@ -2,7 +2,7 @@
 
 pub module
 
-part distances, proofs/pairs
+part changes, distances, proofs/pairs
 
 import math
 import ./matching

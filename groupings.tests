@@ -132,3 +132,15 @@ test "the fewest moves don't always keep the largest overlap in place" {
   expect first.fewest_moves(Grouping.singletons(first.items())) == 5
   expect first.fewest_moves(Grouping.of([[1]])) fails :only_in_first(2)
 }
+
+test "each group is reported as unchanged, split, merged or tangled" {
+  first = Grouping<Int>.of([[1, 2], [3, 4], [5], [6], [7, 8], [9]])
+  second = Grouping<Int>.of([[9, 8], [7], [6, 5], [4], [3], [2, 1]])
+  expect first.changes_to(second).map(change => "{change}") == [
+    "unchanged: [1, 2]",
+    "split: [3, 4] -> [3] [4]",
+    "merged: [5] [6] -> [5, 6]",
+    "tangled: [7, 8] [9] -> [7] [8, 9]",
+  ]
+  expect first.changes_to(Grouping.of([[1]])) fails :only_in_first(2)
+}

@@ -1,7 +1,7 @@
 // Compares the package with the model, as a user sees it.
-import groupings { PairCounts }
+import groupings { Grouping, PairCounts }
 import ./model {
-  Model, Rows, all_models, coarsened, count_pairs, entropy, fewest_moves, real, refined,
+  Model, Rows, all_models, coarsened, count_pairs, entropy, fewest_moves, groups_of, real, refined,
   split_pairs,
 }
 
@@ -18,6 +18,14 @@ test "larger groupings agree with the model" (rows: Rows, seed: u16) {
   check_all(rows.map(row => Int(row.first)), rows.map(row => Int(row.second)), seed)
 }
 
+test "refining and coarsening can be done in any order" (rows: Rows, seed: u16) {
+  a = real(rows.map(row => Int(row.first)), seed)
+  b = real(rows.map(row => Int(row.second)), Int(seed) + 1)
+  c = real(rows.map(row => Int(row.third)), Int(seed) + 2)
+  expect a.common_refinement(b).common_refinement(c) == c.common_refinement(b).common_refinement(a)
+  expect a.common_coarsening(b).common_coarsening(c) == c.common_coarsening(b).common_coarsening(a)
+}
+
 fn check_all(first: Model, second: Model, seed: Int) {
   a = real(first, seed)
   b = real(second, seed + 1)
@@ -25,6 +33,16 @@ fn check_all(first: Model, second: Model, seed: Int) {
   expect (a == b) == (split_pairs(first, second) == 0 and split_pairs(second, first) == 0)
   expect a.common_refinement(b) == real(refined(first, second), seed)
   expect a.common_coarsening(b) == real(coarsened(first, second), seed)
+  match a.subdivides(b) {
+    :yes => expect split_pairs(first, second) == 0
+    :no(x, y) => expect first[x] == first[y] and second[x] != second[y]
+  }
+
+  check_distances(a, b, first, second)
+  check_changes(a, b, first, second)
+}
+
+fn check_distances(a: Grouping<Int>, b: Grouping<Int>, first: Model, second: Model) {
   expect a.disputed_pairs(b) == split_pairs(first, second) + split_pairs(second, first)
   expect a.pair_counts(b) == PairCounts {
     together_in_both: count_pairs(first, second, (true, true)),
@@ -40,17 +58,29 @@ fn check_all(first: Model, second: Model, seed: Int) {
   expect (bits - expected_bits).abs() < 1e-12
   expect (bits == 0.0) == (a == b)
   expect bits == b.variation_of_information(a)
+}
 
-  match a.subdivides(b) {
-    :yes => expect split_pairs(first, second) == 0
-    :no(x, y) => expect first[x] == first[y] and second[x] != second[y]
+fn check_changes(a: Grouping<Int>, b: Grouping<Int>, first: Model, second: Model) {
+  changes = a.changes_to(b)
+  expect in_order(changes.flat_map(change => change.before)) == groups_of(first)
+  expect in_order(changes.flat_map(change => change.after)) == groups_of(second)
+
+  // Each side's changes have the items of the smallest sets that neither grouping's groups cross.
+  blocks = groups_of(coarsened(first, second))
+  expect in_order(changes.map(change => change.before.join([]))) == blocks
+  for change in changes {
+    items = change.before.join([]).sorted()
+    expect change.after.join([]).sorted() == items
+
+    was_cut = change.before.any(group => group.any(item => second[item] != second[group[0]]))
+    was_joined = change.after.any(group => group.any(item => first[item] != first[group[0]]))
+    expect (was_cut, was_joined) == match change.kind {
+      :unchanged => (false, false)
+      :split => (true, false)
+      :merged => (false, true)
+      :tangled => (true, true)
+    }
   }
 }
 
-test "refining and coarsening can be done in any order" (rows: Rows, seed: u16) {
-  a = real(rows.map(row => Int(row.first)), seed)
-  b = real(rows.map(row => Int(row.second)), Int(seed) + 1)
-  c = real(rows.map(row => Int(row.third)), Int(seed) + 2)
-  expect a.common_refinement(b).common_refinement(c) == c.common_refinement(b).common_refinement(a)
-  expect a.common_coarsening(b).common_coarsening(c) == c.common_coarsening(b).common_coarsening(a)
-}
+fn in_order(groups: [List<Int>]) -> List<List<Int>> { groups.map(group => group.sorted()).sorted() }

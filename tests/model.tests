@@ -34,6 +34,12 @@ pub fn all_models(size: Size) -> List<Model> {
 
 expect [0, 1, 2, 3, 4, 5].map(size => all_models(size).size) == [1, 1, 2, 5, 15, 52]
 
+// The items of each group, in rising order.
+pub fn groups_of(model: Model) -> List<List<Int>> {
+  items = List.filled_by(model.size, item => Int(item))
+  Set.of(model).map(name => items.filter(item => model[item] == name))
+}
+
 // The number of pairs that are together in the first and apart in the second.
 pub fn split_pairs(first: Model, second: Model) -> Int { count_pairs(first, second, (true, false)) }
 
@@ -87,13 +93,7 @@ pub fn entropy(model: Model) -> F64 {
 // Tries every way to rename the first's groups after the second's, and counts the items that are
 // left with the wrong name.
 pub fn fewest_moves(first: Model, second: Model) -> Int {
-  groups = Set.of(first).map(name => {
-    List
-      .filled_by(first.size, item => item)
-      .filter(item => first[item] == name)
-      .map(item => second[item])
-  })
-
+  groups = groups_of(first).map(group => group.map(item => second[item]))
   first.size - most_staying(groups, [])
 }
 
