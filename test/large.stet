@@ -1,0 +1,51 @@
+// Runs each operation on a million items, checks its answer, and prints how long it took. The
+// shapes are those that would show work that's quadratic in the items or the groups.
+import groupings { Grouping }
+
+const size = 1_000_000
+
+data WrongAnswer { name: Text }
+
+fn check<E>(name: Str, is_right: fn() -> Bool fails E) {
+  start = Clock.monotonic()
+  if not is_right() { fail WrongAnswer { name } }
+  Console.print("{name}: {(Clock.monotonic() - start).ms()} ms")
+}
+
+fn main() {
+  customers = List.filled_by(size, n => "customer {n}")
+  rows = List.filled_by(size, n => (copy customers[n], n / 2))
+  check("of_labels", () => Grouping<Text>.of_labels(rows).group_count() == size / 2)
+
+  // Two sets of pairs that are offset by one, so that they form a single chain.
+  first = Grouping<Text>.of_labels(rows)
+  offset_rows = List.filled_by(size, n => (copy customers[n], (n + 1) / 2))
+  second = Grouping<Text>.of_labels(offset_rows.reversed())
+  whole = Grouping.one_group(customers)
+  alone = Grouping.singletons(customers)
+
+  check("groups", () => first.groups().size == size / 2)
+  check("==", () => first == Grouping<Text>.of(first.groups().reversed()) and first != second)
+  check("subdivides", () => second.subdivides(whole) is :yes)
+  check("common_refinement", () => first.common_refinement(second).group_count() == size)
+  check("common_coarsening", () => first.common_coarsening(second).group_count() == 1)
+  check("restricted_to", () => first.restricted_to(customers[1..]).size() == size - 1)
+  check("disputed_pairs, chain", () => first.disputed_pairs(second) == size - 1)
+  check("disputed_pairs, all", () => whole.disputed_pairs(alone) == size * (size - 1) / 2)
+  check("fewest_moves, chain", () => first.fewest_moves(second) == size / 2)
+  check("fewest_moves, all", () => whole.fewest_moves(alone) == size - 1)
+  check("variation_of_information", () => {
+    (whole.variation_of_information(alone) - F64(size).log2()).abs() < 1e-9
+  })
+
+  check(
+    "changes_to, one tangle",
+    () => first.changes_to(second).map(change => change.kind) == [:tangled],
+  )
+  check("changes_to, many splits", () => {
+    first.changes_to(alone).count(change => change.kind is :split) == size / 2
+  })
+
+  side = first.restricted_to(customers[..size.isqrt()])
+  check("product", () => side.product(side).group_count() == size / 4)
+}
