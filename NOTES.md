@@ -13,3 +13,14 @@
 5. If I'm told that one grouping doesn't subdivide another, I get a pair that really shows it. If I'm told that it does, there's no such pair.
 6. Each disputed pair is counted once, and no other pair is.
 7. Each group of either grouping is reported exactly once, as unchanged, split, merged or tangled.
+
+## Other rules that a user would notice
+- An empty list given to `of` adds no group. An item that's repeated within one group counts once.
+- A grouping may have no items. It then has no groups, and all its distances are 0.
+- Items are listed in the order in which they were first given, and groups in that of their first items. A result that's made from two groupings follows the first one's order. So equal groupings may list and print differently, and may name different pairs as evidence.
+- A grouping can't be a Map's key or a Set's item, since its `==` ignores that order.
+- `together` is false if either item isn't in the grouping.
+- A grouping subdivides itself.
+- `restricted_to` ignores items in its list that the grouping doesn't have.
+- A grouping holds at most 2^32 - 1 items, as a Set does. A larger product fails with `ProductTooLarge`, before anything is built.
+- `fewest_moves` may panic above 2^28 items, where the graph library's limit on edges can be reached.

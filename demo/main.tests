@@ -1,0 +1,18 @@
+import system { FakeLog, FakeStdout }
+
+test "the demo reconciles the two teams" {
+  var stdout = FakeStdout.new()
+  code = with Console = edit stdout, Log = FakeLog.new() { main() }
+  expect code == 0
+  expect stdout.out.utf8_lossy().lines() == [
+    `Both support:    [["Ann", "Bo"], ["Cy"], ["Di"], ["Ed"], ["Flo"], ["Gus"], ["Hal"], ["Ivy"]]`,
+    `Trusting either: [["Ann", "Bo", "Cy"], ["Di", "Ed"], ["Flo", "Gus", "Hal"], ["Ivy"]]`,
+    "Sales has Ann with Cy, and support doesn't.",
+    "Disputed pairs: 5",
+    "Customers to move: 3",
+    `split: ["Ann", "Bo", "Cy"] -> ["Ann", "Bo"] ["Cy"]`,
+    `merged: ["Di"] ["Ed"] -> ["Di", "Ed"]`,
+    `tangled: ["Flo", "Gus"] ["Hal"] -> ["Flo"] ["Gus", "Hal"]`,
+    `unchanged: ["Ivy"]`,
+  ]
+}
