@@ -47,7 +47,7 @@ The calls below need two groupings of the same items. Otherwise they fail with `
 | `a.fewest_moves(b)` | The fewest items that have to change group to turn one into the other. |
 | `a.variation_of_information(b)` | A distance in bits. |
 
-Lookups take constant time. The rest take time roughly in proportion to the items (for a product, the result's), which was 0.1 to 2 seconds for a million. The exception is `fewest_moves`, which has to search. On a million items it took about a second when the groupings mostly agreed and the groups were of one size, 8 seconds with hundreds of different sizes, and 21 seconds at worst on unrelated random groupings.
+Lookups take constant time. The rest take time roughly in proportion to the items (for a product, the result's), which was 0.1 to 2 seconds for a million. The exception is `fewest_moves`, which has to search. On a million items it took about a second when the groupings mostly agreed and the groups were of one size, 8 seconds with hundreds of different sizes, and up to 21 seconds on unrelated random groupings.
 
 ## What's proved
 - `of` and `of_labels` keep exactly the items given, together exactly as given, and only refuse an item that's in two groups. `groups()` lists each item once, and no empty group.

@@ -22,7 +22,6 @@ pub fn Numbering.of<K: Key + Copy>(keys: [K]) -> Numbering {
   for at, key in keys {
     invariant group_at.size == at and firsts.size == seen.size
     invariant every i in 0..at { seen.position(keys[i]) == group_at[i] }
-    invariant every group, first in firsts { first < at and group_at[first] == group }
 
     group = seen.position_or_insert(key, ())
     if group == firsts.size { firsts.push(at) }
@@ -57,18 +56,7 @@ pub fn Numbering.gather<T: Equal + Copy>(self, values: [T]) -> List<List<T>> {
   claim result.sum(group => group.size) == values.size
 
   var groups = List.filled(@group_count(), List<T>())
-  for at, value in values {
-    invariant groups.size == @group_count() and groups.sum(group => group.size) == at
-    invariant every i in 0..at { groups[@group_at[i]].has(values[i]) }
-    invariant every number, group in groups {
-      every member in group {
-        any i in 0..at { values[i] == member and @group_at[i] == number }
-      }
-    }
-
-    groups[@group_at[at]].push(value)
-  }
-
+  for at, value in values { groups[@group_at[at]].push(value) }
   groups
 }
 
@@ -82,6 +70,7 @@ pub fn Numbering.pair_split_by(self, other: Numbering) -> (Size, Size)? {
   claim if result is none { @is_within(other.group_at) }
 
   for at in 0..@size() {
+    // If each position stays with the first of its group, then they all stay with each other.
     invariant every i in 0..at { other.together(@first_with(i), i) }
 
     first = @first_with(at)
@@ -120,7 +109,6 @@ pub fn Numbering.join(self, other: Numbering) -> Numbering {
         and linked.smallest_in_set(i) == linked.smallest_in_set(other.first_with(i))
     }
 
-    invariant every i in 0..@size() { 0 <= linked.smallest_in_set(i) < @size() }
     invariant every labels: List<Size> {
       if @is_within(labels) and other.is_within(labels) {
         every i in 0..@size() { labels[linked.smallest_in_set(i)] == labels[i] }
@@ -140,12 +128,9 @@ pub fn Numbering.pair_count(self) -> Int {
 
   var sizes = List.filled(@group_count(), 0), pairs = 0
   for at, group in @group_at {
-    invariant sizes.size == @group_count()
     invariant every number, size in sizes {
       size == range_list(0, at).count(i => @group_at[i] == number)
     }
-
-    invariant pairs == range_list(0, at).sum(i => @earlier_partners(i))
 
     pairs += sizes[group]
     sizes[group] += 1
