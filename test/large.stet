@@ -12,6 +12,26 @@ fn check<E>(name: Str, is_right: fn() -> Bool fails E) {
   Console.print("{name}: {(Clock.monotonic() - start).ms()} ms")
 }
 
+// Tangles of two groups on each side, with up to 80,000 items in an overlap, and then one group of
+// all the rest. In each tangle, one of the two ways to pair the groups is better by a single item.
+fn has_right_moves_when_uneven(customers: [Text]) -> Bool {
+  var labels = List<(Int, Int)>(), expected = 0
+  for tangle, n in [2, 3, 100, 101, 300, 301, 5000, 5001, 39_999, 40_000] {
+    (left, right) = (2 * tangle, 2 * tangle + 1)
+    last = if n % 2 == 0 { 0 } else { 2 }
+    labels.grow_by(2 * n - 1, (left, left))
+    labels.grow_by(n, (left, right))
+    labels.grow_by(n, (right, left))
+    labels.grow_by(last, (right, right))
+    expected += min(2 * n - 1 + last, 2 * n)
+  }
+
+  labels.grow_to(size, (-1, -1))
+  first = Grouping<Text>.of_labels(List.filled_by(size, n => (copy customers[n], labels[n].0)))
+  second = Grouping<Text>.of_labels(List.filled_by(size, n => (copy customers[n], labels[n].1)))
+  first.fewest_moves(second) == expected
+}
+
 fn main() {
   customers = List.filled_by(size, n => "customer {n}")
   rows = List.filled_by(size, n => (copy customers[n], n / 2))
@@ -34,6 +54,7 @@ fn main() {
   check("disputed_pairs, all", () => whole.disputed_pairs(alone) == size * (size - 1) / 2)
   check("fewest_moves, chain", () => first.fewest_moves(second) == size / 2)
   check("fewest_moves, all", () => whole.fewest_moves(alone) == size - 1)
+  check("fewest_moves, uneven", () => has_right_moves_when_uneven(customers))
   check("variation_of_information", () => {
     (whole.variation_of_information(alone) - F64(size).log2()).abs() < 1e-9
   })
