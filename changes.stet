@@ -29,6 +29,7 @@ table change_kind(groups_before: Size, groups_after: Size) -> ChangeKind {
 // items.
 pub fn Grouping.changes_to(self, other: Grouping<T>) -> List<Change<T>> fails DifferentItems<T> {
   claim succeeds == @has_same_items(other)
+  claim if fails difference { @differs_by(other, difference) }
 
   theirs = @align(other)
   joined = @numbering.join(theirs)

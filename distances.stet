@@ -13,6 +13,7 @@ pub data PairCounts {
 // The number of pairs of items that are together in one grouping and apart in the other.
 pub fn Grouping.disputed_pairs(self, other: Grouping<T>) -> Int fails DifferentItems<T> {
   claim succeeds == @has_same_items(other)
+  claim if fails difference { @differs_by(other, difference) }
   claim if succeeds {
     result == @count_pairs(other, true, false) + @count_pairs(other, false, true)
   }
@@ -25,6 +26,7 @@ pub fn Grouping.disputed_pairs(self, other: Grouping<T>) -> Int fails DifferentI
 // such as the Rand index, or pairwise precision and recall, are ratios of these.
 pub fn Grouping.pair_counts(self, other: Grouping<T>) -> PairCounts fails DifferentItems<T> {
   claim succeeds == @has_same_items(other)
+  claim if fails difference { @differs_by(other, difference) }
   claim if succeeds { result.together_in_both == @count_pairs(other, true, true) }
   claim if succeeds { result.only_in_first == @count_pairs(other, true, false) }
   claim if succeeds { result.only_in_second == @count_pairs(other, false, true) }
@@ -48,12 +50,18 @@ pub fn Grouping.pair_counts(self, other: Grouping<T>) -> PairCounts fails Differ
 // the other. This is also called the transfer distance. It has to search for the best way to pair
 // the groups, so it's much slower than the other distances. Above 2^28 items it may panic.
 pub fn Grouping.fewest_moves(self, other: Grouping<T>) -> Int fails DifferentItems<T> {
+  claim succeeds == @has_same_items(other)
+  claim if fails difference { @differs_by(other, difference) }
+
   @size() - matching.most_shared(@numbering, @align(other))
 }
 
 // The variation of information, in bits: what each grouping says about a random item that the other
 // doesn't. It's 0 for equal groupings, and at most log2 of the number of items.
 pub fn Grouping.variation_of_information(self, other: Grouping<T>) -> F64 fails DifferentItems<T> {
+  claim succeeds == @has_same_items(other)
+  claim if fails difference { @differs_by(other, difference) }
+
   theirs = @align(other)
   (first_sizes, second_sizes) = (@numbering.group_sizes(), theirs.group_sizes())
   var terms = @numbering.overlaps(theirs).map(overlap => {

@@ -210,6 +210,7 @@ pub type Subdivides<T: Owned> = yes | no(T, T)
 // Says whether each of these groups is inside one of `other`'s. A grouping subdivides itself.
 pub fn Grouping.subdivides(self, other: Grouping<T>) -> Subdivides<T> fails DifferentItems<T> {
   claim succeeds == @has_same_items(other)
+  claim if fails difference { @differs_by(other, difference) }
   claim if succeeds and result is :yes { @is_within(other) }
   claim if succeeds and result is :no(a, b) { @together(a, b) and not other.together(a, b) }
 
@@ -220,6 +221,7 @@ pub fn Grouping.subdivides(self, other: Grouping<T>) -> Subdivides<T> fails Diff
 // The groups that both support: two items are together only if they're together in both.
 pub fn Grouping.common_refinement(self, other: Grouping<T>) -> Grouping<T> fails DifferentItems<T> {
   claim succeeds == @has_same_items(other)
+  claim if fails difference { @differs_by(other, difference) }
   claim if succeeds { @has_same_items(result) }
   claim if succeeds {
     every a: T {
@@ -236,6 +238,7 @@ pub fn Grouping.common_refinement(self, other: Grouping<T>) -> Grouping<T> fails
 // to the other, in which each neighboring pair is together in one grouping or the other.
 pub fn Grouping.common_coarsening(self, other: Grouping<T>) -> Grouping<T> fails DifferentItems<T> {
   claim succeeds == @has_same_items(other)
+  claim if fails difference { @differs_by(other, difference) }
   claim if succeeds {
     @has_same_items(result) and @is_within(result) and other.is_within(result)
   }
@@ -313,8 +316,7 @@ pub fn Grouping.restricted_to(self, items: [T]) -> Grouping<T> {
 // Returns `other`'s groups in terms of this grouping's positions.
 fn Grouping.align(self, other: Grouping<T>) -> Numbering fails DifferentItems<T> {
   claim succeeds == @has_same_items(other)
-  claim if fails :only_in_first(item) { @has(item) and not other.has(item) }
-  claim if fails :only_in_second(item) { other.has(item) and not @has(item) }
+  claim if fails difference { @differs_by(other, difference) }
   claim if succeeds { result.size() == @size() }
   claim if succeeds {
     every i in 0..@size() {
@@ -347,6 +349,14 @@ fn Grouping.align(self, other: Grouping<T>) -> Numbering fails DifferentItems<T>
 
 pub spec fn Grouping.has_same_items(self, other: Grouping<T>) -> Bool {
   every item: T { @has(item) == other.has(item) }
+}
+
+// Whether the item that's named is really in just the grouping that it's said to be in.
+pub spec fn Grouping.differs_by(self, other: Grouping<T>, difference: DifferentItems<T>) -> Bool {
+  match difference {
+    :only_in_first(item) => @has(item) and not other.has(item)
+    :only_in_second(item) => other.has(item) and not @has(item)
+  }
 }
 
 // Whether all items that are together here are together in `other` too.

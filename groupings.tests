@@ -50,6 +50,24 @@ test "groupings of different items are unequal, and can't be compared" {
   expect "{DifferentItems.only_in_second(3)}" == "3 is only in the second grouping"
 }
 
+test "each call that needs the same items says which grouping has the odd one" {
+  small = Grouping<Int>.of([[1, 2]])
+  large = Grouping<Int>.of([[2], [3, 1]])
+  (a, b, difference) = each(
+    (small, large, DifferentItems.only_in_second(3)),
+    (large, small, DifferentItems.only_in_first(3)),
+  )
+
+  expect a.subdivides(b) fails difference
+  expect a.common_refinement(b) fails difference
+  expect a.common_coarsening(b) fails difference
+  expect a.changes_to(b) fails difference
+  expect a.disputed_pairs(b) fails difference
+  expect a.pair_counts(b) fails difference
+  expect a.fewest_moves(b) fails difference
+  expect a.variation_of_information(b) fails difference
+}
+
 test "a grouping that doesn't subdivide another names a pair that shows it" {
   fine = Grouping<Int>.of([[1], [2, 3], [4]])
   coarse = Grouping<Int>.of([[4], [1, 2, 3]])
