@@ -63,6 +63,8 @@ pub fn Grouping.variation_of_information(self, other: Grouping<T>) -> F64 fails 
   claim if fails difference { @differs_by(other, difference) }
 
   theirs = @align(other)
+  if @size() == 0 { return 0.0 }
+
   (first_sizes, second_sizes) = (@numbering.group_sizes(), theirs.group_sizes())
   var terms = @numbering.overlaps(theirs).map(overlap => {
     shared = F64(overlap.size)
@@ -73,7 +75,9 @@ pub fn Grouping.variation_of_information(self, other: Grouping<T>) -> F64 fails 
 
   // Sorting keeps the order of the items from changing how the sum is rounded.
   terms.sort()
-  math.sum(terms)
+
+  // Rounding can take the sum just past its limit, which callers divide by to get a share.
+  min(math.sum(terms), F64(@size()).log2())
 }
 
 // Looks at each pair of items once, and counts those that are together or apart as asked.

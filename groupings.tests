@@ -143,6 +143,14 @@ test "the variation of information is in bits" {
   expect whole.variation_of_information(Grouping.of([[1]])) fails :only_in_first(2)
 }
 
+test "rounding never takes the variation of information past log2 of the number of items" {
+  // With 11 items, the sum of the terms is just above it.
+  items = List.filled_by(each(1..=64), n => n)
+  bits = Grouping.one_group(items).variation_of_information(Grouping.singletons(items))
+  most = F64(items.size).log2()
+  expect most - 1e-12 < bits <= most
+}
+
 test "the fewest moves don't always keep the largest overlap in place" {
   first = Grouping<Int>.of([[1, 2, 3, 4, 5], [6, 7]])
   second = Grouping<Int>.of([[1, 2, 3, 6, 7], [4, 5]])

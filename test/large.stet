@@ -59,6 +59,11 @@ fn main() {
     (whole.variation_of_information(alone) - F64(size).log2()).abs() < 1e-9
   })
 
+  // An item's group on one side leaves a bit to say about the other, except at the chain's ends.
+  check("variation_of_information, chain", () => {
+    (first.variation_of_information(second) - (2.0 - 2.0 / F64(size))).abs() < 1e-9
+  })
+
   check(
     "changes_to, one tangle",
     () => first.changes_to(second).map(change => change.kind) == [:tangled],

@@ -57,6 +57,7 @@ fn check_distances(a: Grouping<Int>, b: Grouping<Int>, first: Model, second: Mod
   expected_bits = 2.0 * entropy(refined(first, second)) - entropy(first) - entropy(second)
   expect (bits - expected_bits).abs() < 1e-12
   expect (bits == 0.0) == (a == b)
+  expect 0.0 <= bits <= F64(max(first.size, 1)).log2()
   expect bits == b.variation_of_information(a)
 }
 
