@@ -111,6 +111,16 @@ pub fn Grouping.by_key<T: Key + Copy + Owned, Label: Key + Copy, E>(
   items: [T],
   key: fn(T) -> Label fails E,
 ) -> Grouping<T> fails E {
+  claim if succeeds {
+    every item: T { result.has(item) == items.has(item) }
+  }
+
+  claim if succeeds {
+    every a in items {
+      every b in items { result.together(a, b) == (key(a) == key(b)) }
+    }
+  }
+
   members = Set.of(items)
   numbering = Numbering.of(members.map(key))
   Grouping { members: Frozen.of(members), numbering }

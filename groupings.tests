@@ -91,6 +91,17 @@ test "items can be grouped by a key, each alone or all together" {
   expect Grouping<Int>.one_group([]).group_count() == 0
 }
 
+test "the key is called once for each distinct item, so it may give a new answer each time" {
+  var asked = List<Text>()
+  dealt = Grouping<Text>.by_key(["cy", "ann", "cy", "bo", "ann"], item => {
+    asked.push(item)
+    asked.size % 2
+  })
+
+  expect asked == ["cy", "ann", "bo"]
+  expect dealt.groups() == [["cy", "bo"], ["ann"]]
+}
+
 data NoKey { item: Int }
 
 test "a key's failure reaches the caller" {

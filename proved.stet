@@ -1,4 +1,4 @@
-// Laws about several calls. Each is a function that makes the calls, and is proved to return true.
+// Laws about several calls, or about a caller's closure. Each is a function that makes the calls.
 // This file is only here for its proofs, and the package's users can't import it.
 import ./groupings { Grouping }
 
@@ -42,4 +42,37 @@ pub fn agreement_changes_nothing(a: Customers, b: Customers) -> Bool {
   claim if a == b { succeeds and result }
 
   a.common_refinement(b) == a and a.common_coarsening(b) == a and a.subdivides(b) is :yes
+}
+
+pub data NoKey {}
+
+// A function that takes a closure is only proved for the closures that it's given. This key reads
+// any table, so it stands for every key that gives each item one answer or fails.
+pub fn grouping_by_any_key(items: [Text], keys: Map<Text, Int>) -> Customers fails NoKey {
+  claim succeeds == every item in items { keys.has(item) }
+  claim if succeeds {
+    every item: Text { result.has(item) == items.has(item) }
+  }
+
+  claim if succeeds {
+    every a in items {
+      every b in items { result.together(a, b) == (keys.get(a) == keys.get(b)) }
+    }
+  }
+
+  Grouping.by_key(items, item => keys.get(item) else fail NoKey {})
+}
+
+// Returns the items that the key was called with.
+pub fn the_key_is_called_once_for_each_item(items: [Text], keys: Map<Text, Int>) -> List<Text> {
+  claim every item: Text { result.has(item) == items.has(item) }
+  claim result.all_distinct(item => item)
+
+  var asked = List<Text>()
+  _ = Grouping.by_key(items, item => {
+    asked.push(item)
+    keys.get(item)
+  })
+
+  asked
 }

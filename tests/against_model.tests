@@ -30,6 +30,7 @@ fn check_all(first: Model, second: Model, seed: Int) {
   a = real(first, seed)
   b = real(second, seed + 1)
   expect a == real(first.map(name => 100 - name), seed + 2)
+  expect a == Grouping.by_key(b.items() + a.items(), item => first[item])
   expect (a == b) == (split_pairs(first, second) == 0 and split_pairs(second, first) == 0)
   expect a.common_refinement(b) == real(refined(first, second), seed)
   expect a.common_coarsening(b) == real(coarsened(first, second), seed)
