@@ -127,6 +127,7 @@ test "a product has a group for each two groups" {
     [("cy", 1)],
     [("cy", 6), ("cy", 7)],
   ])
+  expect people.product(days).items()[..4] == [("ann", 1), ("ann", 6), ("ann", 7), ("bo", 1)]
   expect people.product(Grouping<Int>.of([])).size() == 0
 }
 

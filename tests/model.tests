@@ -13,10 +13,16 @@ pub type Rows = List<Row> where it.size <= 24
 
 // Builds the real grouping, with its items in an order that the seed chooses.
 pub fn real(model: Model, seed: Int) -> Grouping<Int> {
-  var rows = List.filled_by(model.size, item => (Int(item), model[item]))
-  var rng = random.new(u64.wrap(seed))
-  rng.shuffle(edit rows)
+  rows = shuffled_items(model, seed).map(item => (item, model[item]))
   Grouping.of_labels(rows) catch _ { panic("a model has one name for each item") }
+}
+
+// The order in which `real` gives the items.
+pub fn shuffled_items(model: Model, seed: Int) -> List<Int> {
+  var items = List.filled_by(model.size, item => Int(item))
+  var rng = random.new(u64.wrap(seed))
+  rng.shuffle(edit items)
+  items
 }
 
 // Every way to group this many items, once each.
