@@ -2,7 +2,7 @@
 
 pub module
 
-part changes, distances, proofs/pairs
+part changes, distances, proofs/pairs, proofs/products
 
 import math
 import ./matching
@@ -40,6 +40,7 @@ pub fn Grouping.of_labels<T: Key + Copy + Owned, Label: Key + Copy>(
     }
   }
 
+  claim if succeeds { result.is_in_order_of(rows.map(row => row.0)) }
   claim if fails InTwoGroups { item } {
     any a in rows {
       any b in rows { a.0 == item and b.0 == item and a.1 != b.1 }
@@ -121,6 +122,9 @@ pub fn Grouping.by_key<T: Key + Copy + Owned, Label: Key + Copy, E>(
     }
   }
 
+  claim if succeeds { result.is_in_order_of(items) }
+  claim if succeeds and items.all_distinct(item => item) { result.items() == items }
+
   members = Set.of(items)
   numbering = Numbering.of(members.map(key))
   Grouping { members: Frozen.of(members), numbering }
@@ -154,7 +158,12 @@ pub fn Grouping.group_count(self) -> Size { @numbering.group_count() }
 pub fn Grouping.has(self, item: read T) -> Bool { @members.has(item) }
 
 // The items, in the order in which they were first given.
-pub fn Grouping.items(self) -> List<T> { @members.keys() }
+pub fn Grouping.items(self) -> List<T> {
+  claim every item: T { result.has(item) == @has(item) }
+  claim result.all_distinct(item => item) and result.size == @size()
+
+  @members.keys()
+}
 
 // Whether some group has both items. It's false if either isn't in the grouping.
 pub fn Grouping.together(self, a: read T, b: read T) -> Bool {
@@ -232,7 +241,7 @@ pub fn Grouping.subdivides(self, other: Grouping<T>) -> Subdivides<T> fails Diff
 pub fn Grouping.common_refinement(self, other: Grouping<T>) -> Grouping<T> fails DifferentItems<T> {
   claim succeeds == @has_same_items(other)
   claim if fails difference { @differs_by(other, difference) }
-  claim if succeeds { @has_same_items(result) }
+  claim if succeeds { @has_same_items(result) and result.items() == @items() }
   claim if succeeds {
     every a: T {
       every b: T {
@@ -252,6 +261,8 @@ pub fn Grouping.common_coarsening(self, other: Grouping<T>) -> Grouping<T> fails
   claim if succeeds {
     @has_same_items(result) and @is_within(result) and other.is_within(result)
   }
+
+  claim if succeeds { result.items() == @items() }
 
   // It joins nothing that it doesn't have to.
   claim if succeeds {
@@ -302,12 +313,17 @@ pub fn Grouping.product<T: Key + Copy + Owned, U: Key + Copy + Owned>(
     }
   }
 
+  claim if succeeds {
+    result.items() == @items().flat_map(first => other.items().map(second => (first, second)))
+  }
+
   if i128(@size()) * i128(other.size()) > max_items {
     fail ProductTooLarge { first_size: @size(), second_size: other.size() }
   }
 
   seconds = other.items()
   pairs = @items().flat_map(first => seconds.map(second => (first, second)))
+  proof each_pair_is_listed_once(@items(), seconds)
   Grouping.by_key(pairs, ((first, second)) => (@group_index(first), other.group_index(second)))
 }
 
@@ -318,6 +334,8 @@ pub fn Grouping.restricted_to(self, items: [T]) -> Grouping<T> {
   claim every a in items {
     every b in items { result.together(a, b) == @together(a, b) }
   }
+
+  claim result.items() == @items().filter(item => items.has(item))
 
   wanted = Set.of(items)
   Grouping.by_key(@items().filter(item => wanted.has(item)), item => @group_index(item))
@@ -359,6 +377,20 @@ fn Grouping.align(self, other: Grouping<T>) -> Numbering fails DifferentItems<T>
 
 pub spec fn Grouping.has_same_items(self, other: Grouping<T>) -> Bool {
   every item: T { @has(item) == other.has(item) }
+}
+
+// Whether the items are listed in the order in which they first appear in `given`.
+pub spec fn Grouping.is_in_order_of(self, given: [T]) -> Bool {
+  items = @items()
+  every later in 0..items.size {
+    every earlier in 0..later {
+      every at in 0..given.size {
+        if given[at] == items[later] {
+          any before in 0..at { given[before] == items[earlier] }
+        }
+      }
+    }
+  }
 }
 
 // Whether the item that's named is really in just the grouping that it's said to be in.
