@@ -2,7 +2,7 @@
 
 pub module
 
-part changes, distances, proofs/pairs, proofs/products
+part changes, distances, proofs/listings, proofs/pairs
 
 import math
 import ./matching
@@ -193,7 +193,23 @@ pub fn Grouping.groups(self) -> List<List<T>> {
 
   claim result.sum(group => group.size) == @size()
 
-  @numbering.gather(@items())
+  claim every index, group in result {
+    group == @items().filter(item => @group_index(item) == index)
+  }
+
+  claim every later in 0..result.size {
+    every earlier in 0..later { @comes_before(result[earlier][0], result[later][0]) }
+  }
+
+  items = @items()
+  prove every index in 0..@group_count() {
+    @numbering.values_in(index, items, items.size)
+      == items.filter(item => @group_index(item) == index)
+  } by {
+    lists_a_group(self, items, index, items.size)
+  }
+
+  @numbering.gather(items)
 }
 
 Grouping<T: Shown> is Shown {
@@ -391,6 +407,11 @@ pub spec fn Grouping.is_in_order_of(self, given: [T]) -> Bool {
       }
     }
   }
+}
+
+// Whether `items()` lists `a` before `b`.
+pub spec fn Grouping.comes_before(self, a: T, b: T) -> Bool {
+  @members.position(a) is some(i) and @members.position(b) is some(j) and i < j
 }
 
 // Whether the item that's named is really in just the grouping that it's said to be in.

@@ -10,6 +10,11 @@ pub type Numbering { pub readonly group_at: List<Size>, pub readonly firsts: Lis
   claim every group in @group_at { group < @firsts.size }
   // No group is empty.
   claim every group, first in @firsts { first < @group_at.size and @group_at[first] == group }
+  // No position comes before its group's first, and the groups are in the order of their firsts.
+  claim every at, group in @group_at { group < @firsts.size and @firsts[group] <= at }
+  claim every later, first in @firsts {
+    every earlier in 0..later { @firsts[earlier] < first }
+  }
 
 // Puts the positions that have equal keys together.
 pub fn Numbering.of<K: Key + Copy>(keys: [K]) -> Numbering {
@@ -54,9 +59,24 @@ pub fn Numbering.gather<T: Equal + Copy>(self, values: [T]) -> List<List<T>> {
   }
 
   claim result.sum(group => group.size) == values.size
+  claim every number, group in result { group == @values_in(number, values, values.size) }
+  claim every number, group in result { group[0] == values[@firsts[number]] }
 
   var groups = List.filled(@group_count(), List<T>())
-  for at, value in values { groups[@group_at[at]].push(value) }
+  for at, value in values {
+    invariant groups.size == @group_count()
+    invariant every number, group in groups { group == @values_in(number, values, at) }
+    invariant every number, group in groups {
+      if @firsts[number] < at {
+        group.size > 0 and group[0] == values[@firsts[number]]
+      } else {
+        group.size == 0
+      }
+    }
+
+    groups[@group_at[at]].push(value)
+  }
+
   groups
 }
 
@@ -175,6 +195,13 @@ pub spec fn Numbering.is_within(self, labels: [Size]) -> Bool {
       if @group_at[i] == @group_at[j] { labels[i] == labels[j] }
     }
   }
+}
+
+// The values of a group's positions, up to `end`.
+pub spec fn Numbering.values_in<T: Exact>(self, number: Int, values: [T], end: Int) -> [T] {
+  last = values.get(end - 1) else return []
+  earlier = @values_in(number, values, end - 1)
+  if @group_at.get(end - 1) == number { earlier + [last] } else { earlier }
 }
 
 // How many of the positions before this one are in its group.
