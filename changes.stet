@@ -31,25 +31,102 @@ pub fn Grouping.changes_to(self, other: Grouping<T>) -> List<Change<T>> fails Di
   claim succeeds == @has_same_items(other)
   claim if fails difference { @differs_by(other, difference) }
 
+  // Each group of either grouping is reported whole and exactly once, and nothing else is.
+  claim if succeeds { @is_listed_once(result.map(change => change.before)) }
+  claim if succeeds { other.is_listed_once(result.map(change => change.after)) }
+
+  // A change has the same items on both sides.
+  claim if succeeds {
+    every change in result {
+      every item: T { is_in(change.before, item) == is_in(change.after, item) }
+    }
+  }
+
+  claim if succeeds {
+    every change in result {
+      (groups_before, groups_after) = (change.before.size, change.after.size)
+      match change.kind {
+        :unchanged => groups_before == 1 and groups_after == 1
+        :split => groups_before == 1 and groups_after > 1
+        :merged => groups_before > 1 and groups_after == 1
+        :tangled => groups_before > 1 and groups_after > 1
+      }
+    }
+  }
+
   theirs = @align(other)
   joined = @numbering.join(theirs)
   items = @items()
   var before = nest(items, @numbering, joined), after = nest(items, theirs, joined)
-  List.filled_by(joined.group_count(), at => Change {
-    kind: change_kind(before[at].size, after[at].size),
-    before: replace(edit before[at], []),
-    after: replace(edit after[at], []),
+  proof nesting_lists_each_group(self, before, items, @numbering, joined)
+  proof nesting_lists_each_group(other, after, items, theirs, joined)
+
+  spec all_before = before
+  spec all_after = after
+  changes = List.filled_by(joined.group_count(), at => {
+    invariant before.size == all_before.size and after.size == all_after.size
+    invariant every i in at..before.size { before[i] == all_before[i] and after[i] == all_after[i] }
+
+    Change {
+      kind: change_kind(before[at].size, after[at].size),
+      before: replace(edit before[at], []),
+      after: replace(edit after[at], []),
+    }
   })
+
+  prove changes.map(change => change.before) == all_before
+  prove changes.map(change => change.after) == all_after
+  changes
 }
 
 // Lists the groups of `inner` that are inside each group of `outer`.
-fn nest<T: Equal + Copy>(items: [T], inner: Numbering, outer: Numbering) -> List<List<List<T>>> {
+fn nest<T: Key + Copy + Owned>(
+  items: [T],
+  inner: Numbering,
+  outer: Numbering,
+) -> List<List<List<T>>> {
   proved require inner.is_within(outer.group_at)
+  claim is_nested(result, items, inner, outer, inner.group_count())
 
   var nested = List.filled(outer.group_count(), List<List<T>>())
   for number, group in take inner.gather(items) {
+    invariant is_nested(nested, items, inner, outer, number)
+
     nested[outer.group_at[inner.firsts[number]]].push(group)
   }
 
   nested
+}
+
+// Whether these lists have, between them, each of this grouping's groups once, and nothing else.
+pub spec fn Grouping.is_listed_once(self, lists: [List<List<T>>]) -> Bool {
+  has_every_item = every item: T {
+    if @has(item) {
+      any groups in lists { is_in(groups, item) }
+    }
+  }
+
+  has_no_gaps_or_repeats = every groups in lists {
+    every group in groups { not group.is_empty() and group.all_distinct(item => item) }
+  }
+
+  // Two items are together exactly when they're in the same place. An item is only together with
+  // itself if the grouping has it, so this rules out strangers too.
+  has_whole_groups = every i, groups in lists {
+    every j, other_groups in lists {
+      every m, group in groups {
+        every n, other_group in other_groups {
+          every a in group {
+            every b in other_group { @together(a, b) == (i == j and m == n) }
+          }
+        }
+      }
+    }
+  }
+
+  has_every_item and has_no_gaps_or_repeats and has_whole_groups
+}
+
+pub spec fn is_in<T: Key + Copy + Owned>(groups: [List<T>], item: T) -> Bool {
+  any group in groups { group.has(item) }
 }

@@ -2,7 +2,7 @@
 
 pub module
 
-part changes, distances, proofs/listings, proofs/pairs
+part changes, distances, proofs/listings, proofs/nesting, proofs/pairs
 
 import math
 import ./matching
