@@ -54,12 +54,28 @@ pub fn Grouping.changes_to(self, other: Grouping<T>) -> List<Change<T>> fails Di
     }
   }
 
+  // The kind tells the truth about the items: whether any were parted, and whether any were joined.
+  claim if succeeds {
+    every change in result {
+      (change.kind is :split | :tangled) == other.cuts_any(change.before)
+        and (change.kind is :merged | :tangled) == @cuts_any(change.after)
+    }
+  }
+
+  // No part of a change could be settled alone.
+  claim if succeeds {
+    every bound: Grouping<T> {
+      if @is_within(bound) and other.is_within(bound) {
+        every change in result { bound.has_together(change.before) }
+      }
+    }
+  }
+
   theirs = @align(other)
   joined = @numbering.join(theirs)
   items = @items()
   var before = nest(items, @numbering, joined), after = nest(items, theirs, joined)
-  proof nesting_lists_each_group(self, before, items, @numbering, joined)
-  proof nesting_lists_each_group(other, after, items, theirs, joined)
+  proof blocks_are_changes(self, other, before, after, items, theirs, joined)
 
   spec all_before = before
   spec all_after = after
@@ -125,6 +141,24 @@ pub spec fn Grouping.is_listed_once(self, lists: [List<List<T>>]) -> Bool {
   }
 
   has_every_item and has_no_gaps_or_repeats and has_whole_groups
+}
+
+// Whether this grouping has two items apart that are in the same one of these groups.
+pub spec fn Grouping.cuts_any(self, groups: [List<T>]) -> Bool {
+  any group in groups {
+    any a in group {
+      any b in group { not @together(a, b) }
+    }
+  }
+}
+
+// Whether one of this grouping's groups has all the items of these.
+pub spec fn Grouping.has_together(self, groups: [List<T>]) -> Bool {
+  every a: T {
+    every b: T {
+      if is_in(groups, a) and is_in(groups, b) { @together(a, b) }
+    }
+  }
 }
 
 pub spec fn is_in<T: Key + Copy + Owned>(groups: [List<T>], item: T) -> Bool {

@@ -120,3 +120,138 @@ proof fn nesting_lists_each_group<T: Key + Copy + Owned>(
   prove every at, item in items { is_in(nested[outer.group_at[at]], item) }
   prove every block, groups in nested { is_in(groups, items[outer.firsts[block]]) }
 }
+
+// Whether `joined` puts nothing together that `first` and `second` don't make it.
+spec fn joins_no_more(joined: Numbering, first: Numbering, second: Numbering) -> Bool {
+  every labels: List<Size> {
+    if first.is_within(labels) and second.is_within(labels) { joined.is_within(labels) }
+  }
+}
+
+// If `b` cuts none of a block's groups, then its own groups there could be settled one by one. The
+// block is as small as it can be, so there's only one of them.
+proof fn several_groups_take_a_cut<T: Key + Copy + Owned>(
+  a: Grouping<T>,
+  b: Grouping<T>,
+  before: [List<List<T>>],
+  after: [List<List<T>>],
+  items: [T],
+  first: Numbering,
+  second: Numbering,
+  joined: Numbering,
+  block: Int,
+) {
+  require is_numbering_of(a, items, first), is_numbering_of(b, items, second)
+  require first.is_within(joined.group_at), second.is_within(joined.group_at)
+  require joins_no_more(joined, first, second)
+  require a.is_listed_once(before), b.is_listed_once(after)
+  require 0 <= block < before.size, block < after.size
+  require every at, item in items { is_in(before[block], item) == (joined.group_at[at] == block) }
+  require every at, item in items { is_in(after[block], item) == (joined.group_at[at] == block) }
+
+  claim b.cuts_any(before[block]) == (after[block].size > 1)
+
+  prove every group in before[block] {
+    every item in group {
+      a.together(item, item) and items.has(item) and is_in(after[block], item)
+    }
+  }
+
+  if after[block].size <= 1 {
+    prove every group in before[block] {
+      every item in group { after[block].size == 1 and after[block][0].has(item) }
+    }
+  } else if not b.cuts_any(before[block]) {
+    labels =
+      items.map(item => if is_in(before[block], item) { b.group_index(item) else 0 } else { 0 })
+    prove every group in before[block] {
+      every x in group {
+        every y in items {
+          if a.together(x, y) { group.has(y) }
+        }
+      }
+    }
+
+    prove every i in 0..items.size {
+      every j in 0..items.size {
+        if first.together(i, j) and joined.group_at[i] == block { b.together(items[i], items[j]) }
+      }
+    }
+
+    prove first.is_within(labels)
+    prove second.is_within(labels)
+    prove joined.is_within(labels)
+    (x, y) = (after[block][0][0], after[block][1][0])
+    prove b.together(x, x) and b.together(y, y) and not b.together(x, y)
+    prove is_in(after[block], x) and is_in(after[block], y)
+    prove items.has(x) and items.has(y)
+  }
+}
+
+// A grouping that keeps together all that either side does keeps each block together too.
+proof fn blocks_are_smallest<T: Key + Copy + Owned>(
+  a: Grouping<T>,
+  b: Grouping<T>,
+  bound: Grouping<T>,
+  items: [T],
+  first: Numbering,
+  second: Numbering,
+  joined: Numbering,
+) {
+  require is_numbering_of(a, items, first), is_numbering_of(b, items, second)
+  require joins_no_more(joined, first, second), a.is_within(bound), b.is_within(bound)
+
+  claim joined.size() == items.size and every i in 0..items.size {
+    every j in 0..items.size {
+      if joined.together(i, j) { bound.together(items[i], items[j]) }
+    }
+  }
+
+  labels = items.map(item => bound.group_index(item) else 0)
+  prove first.is_within(labels)
+  prove second.is_within(labels)
+  prove joined.is_within(labels)
+  prove every item in items { a.together(item, item) and bound.has(item) }
+}
+
+// So the two sides' lists for each group of `joined` make a change, as `changes_to` describes one.
+proof fn blocks_are_changes<T: Key + Copy + Owned>(
+  a: Grouping<T>,
+  b: Grouping<T>,
+  before: [List<List<T>>],
+  after: [List<List<T>>],
+  items: [T],
+  theirs: Numbering,
+  joined: Numbering,
+) {
+  require is_numbering_of(a, items, a.numbering), is_numbering_of(b, items, theirs)
+  require a.numbering.is_within(joined.group_at), theirs.is_within(joined.group_at)
+  require joins_no_more(joined, a.numbering, theirs)
+  require is_nested(before, items, a.numbering, joined, a.group_count())
+  require is_nested(after, items, theirs, joined, theirs.group_count())
+
+  claim a.is_listed_once(before) and b.is_listed_once(after)
+  claim every block in 0..before.size { before[block].size > 0 and after[block].size > 0 }
+  claim every block in 0..before.size {
+    every item: T { is_in(before[block], item) == is_in(after[block], item) }
+  }
+
+  claim every block in 0..before.size {
+    b.cuts_any(before[block]) == (after[block].size > 1)
+      and a.cuts_any(after[block]) == (before[block].size > 1)
+  } by {
+    several_groups_take_a_cut(a, b, before, after, items, a.numbering, theirs, joined, block)
+    several_groups_take_a_cut(b, a, after, before, items, theirs, a.numbering, joined, block)
+  }
+
+  claim every bound: Grouping<T> {
+    if a.is_within(bound) and b.is_within(bound) {
+      every groups in before { bound.has_together(groups) }
+    }
+  } by {
+    blocks_are_smallest(a, b, bound, items, a.numbering, theirs, joined)
+  }
+
+  nesting_lists_each_group(a, before, items, a.numbering, joined)
+  nesting_lists_each_group(b, after, items, theirs, joined)
+}
