@@ -161,8 +161,25 @@ pub fn Numbering.pair_count(self) -> Int {
 
 // The number of positions in each group.
 pub fn Numbering.group_sizes(self) -> List<Size> {
+  claim result.size == @group_count()
+  claim every size in result { size > 0 }
+  claim every number, size in result {
+    size == range_list(0, @size()).count(i => @group_at[i] == number)
+  }
+
   var sizes = List.filled(@group_count(), Size(0))
-  for group in @group_at { sizes[group] += 1 }
+  for at, group in @group_at {
+    invariant every number, size in sizes {
+      size == range_list(0, at).count(i => @group_at[i] == number)
+    }
+
+    invariant every number, size in sizes {
+      if @firsts[number] < at { size > 0 }
+    }
+
+    sizes[group] += 1
+  }
+
   sizes
 }
 
@@ -172,6 +189,19 @@ pub data Overlap { first: Size, second: Size, size: Size }
 // Each group here with each of `other`'s that it shares a position with.
 pub fn Numbering.overlaps(self, other: Numbering) -> List<Overlap> {
   require other.size() == @size()
+  claim result.all_distinct(overlap => (overlap.first, overlap.second))
+  claim every at in 0..@size() {
+    any overlap in result {
+      overlap.first == @group_at[at] and overlap.second == other.group_at[at]
+    }
+  }
+
+  claim every overlap in result {
+    overlap.size > 0
+      and overlap.size == range_list(0, @size()).count(at => {
+        @group_at[at] == overlap.first and other.group_at[at] == overlap.second
+      })
+  }
 
   common = @meet(other)
   sizes = common.group_sizes()
