@@ -80,7 +80,6 @@ pub fn Grouping.changes_to(self, other: Grouping<T>) -> List<Change<T>> fails Di
   spec all_before = before
   spec all_after = after
   changes = List.filled_by(joined.group_count(), at => {
-    invariant before.size == all_before.size and after.size == all_after.size
     invariant every i in at..before.size { before[i] == all_before[i] and after[i] == all_after[i] }
 
     Change {

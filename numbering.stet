@@ -63,20 +63,7 @@ pub fn Numbering.gather<T: Equal + Copy>(self, values: [T]) -> List<List<T>> {
   claim every number, group in result { group[0] == values[@firsts[number]] }
 
   var groups = List.filled(@group_count(), List<T>())
-  for at, value in values {
-    invariant groups.size == @group_count()
-    invariant every number, group in groups { group == @values_in(number, values, at) }
-    invariant every number, group in groups {
-      if @firsts[number] < at {
-        group.size > 0 and group[0] == values[@firsts[number]]
-      } else {
-        group.size == 0
-      }
-    }
-
-    groups[@group_at[at]].push(value)
-  }
-
+  for at, value in values { groups[@group_at[at]].push(value) }
   groups
 }
 
@@ -168,18 +155,7 @@ pub fn Numbering.group_sizes(self) -> List<Size> {
   }
 
   var sizes = List.filled(@group_count(), Size(0))
-  for at, group in @group_at {
-    invariant every number, size in sizes {
-      size == range_list(0, at).count(i => @group_at[i] == number)
-    }
-
-    invariant every number, size in sizes {
-      if @firsts[number] < at { size > 0 }
-    }
-
-    sizes[group] += 1
-  }
-
+  for group in @group_at { sizes[group] += 1 }
   sizes
 }
 

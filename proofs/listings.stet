@@ -14,11 +14,7 @@ proof fn lists_a_group<T: Key + Copy + Owned>(
   claim grouping.numbering.values_in(index, items, end)
     == items[..end].filter(item => grouping.group_index(item) == index)
 
-  if end > 0 {
-    lists_a_group(grouping, items, index, end - 1)
-    prove items[..end] == items[..end - 1] + [items[end - 1]]
-    prove grouping.group_index(items[end - 1]) == grouping.numbering.group_at[end - 1]
-  }
+  if end > 0 { lists_a_group(grouping, items, index, end - 1) }
 }
 
 // So building a set from a product's pairs keeps their order.

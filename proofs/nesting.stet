@@ -1,4 +1,5 @@
-// Why the lists that `nest` makes have each group once, and in the right change.
+// Why the lists that `nest` makes have each group once, and in the right change. A block is a
+// group of the common coarsening, and each becomes one change.
 
 part of groupings
 
@@ -54,6 +55,7 @@ spec fn is_numbering_of<T: Key + Copy + Owned>(
     }
 }
 
+// A group's list has exactly the items at its positions, once each.
 proof fn values_of_a_group<T: Key + Copy + Owned>(
   items: [T],
   inner: Numbering,
@@ -76,6 +78,8 @@ proof fn values_of_a_group<T: Key + Copy + Owned>(
   if end > 0 { values_of_a_group(items, inner, number, end - 1) }
 }
 
+// One side's lists have each of its groups once, and each block has the items that `outer` gives
+// it.
 proof fn nesting_lists_each_group<T: Key + Copy + Owned>(
   side: Grouping<T>,
   nested: [List<List<T>>],
@@ -157,20 +161,11 @@ proof fn several_groups_take_a_cut<T: Key + Copy + Owned>(
     }
   }
 
-  if after[block].size <= 1 {
-    prove every group in before[block] {
-      every item in group { after[block].size == 1 and after[block][0].has(item) }
-    }
-  } else if not b.cuts_any(before[block]) {
+  if after[block].size > 1 and not b.cuts_any(before[block]) {
+    // These labels would keep each side's groups whole, and yet tell two of the block's items
+    // apart.
     labels =
       items.map(item => if is_in(before[block], item) { b.group_index(item) else 0 } else { 0 })
-    prove every group in before[block] {
-      every x in group {
-        every y in items {
-          if a.together(x, y) { group.has(y) }
-        }
-      }
-    }
 
     prove every i in 0..items.size {
       every j in 0..items.size {
@@ -183,7 +178,6 @@ proof fn several_groups_take_a_cut<T: Key + Copy + Owned>(
     prove joined.is_within(labels)
     (x, y) = (after[block][0][0], after[block][1][0])
     prove b.together(x, x) and b.together(y, y) and not b.together(x, y)
-    prove is_in(after[block], x) and is_in(after[block], y)
     prove items.has(x) and items.has(y)
   }
 }
@@ -210,8 +204,6 @@ proof fn blocks_are_smallest<T: Key + Copy + Owned>(
   labels = items.map(item => bound.group_index(item) else 0)
   prove first.is_within(labels)
   prove second.is_within(labels)
-  prove joined.is_within(labels)
-  prove every item in items { a.together(item, item) and bound.has(item) }
 }
 
 // So the two sides' lists for each group of `joined` make a change, as `changes_to` describes one.
