@@ -87,6 +87,7 @@ pub fn Grouping.of(groups: [List<T>]) -> Grouping<T> fails InTwoGroups<T> {
     }
   }
 
+  claim if succeeds { result.is_in_order_of(groups.flat_map(group => group)) }
   claim if fails InTwoGroups { item } {
     any i, first in groups {
       any j, second in groups { i != j and first.has(item) and second.has(item) }
@@ -95,6 +96,7 @@ pub fn Grouping.of(groups: [List<T>]) -> Grouping<T> fails InTwoGroups<T> {
 
   var rows = List<(T, Int)>()
   for label, group in groups {
+    invariant rows.map(row => row.0) == groups[..label].flat_map(group => group)
     invariant every row in rows { 0 <= row.1 < label and groups[row.1].has(row.0) }
     invariant every i in 0..label {
       every item in groups[i] { rows.has((item, i)) }
@@ -133,6 +135,7 @@ pub fn Grouping.by_key<T: Key + Copy + Owned, Label: Key + Copy, E>(
 // Puts each item in a group of its own. Coarsening with this changes nothing.
 pub fn Grouping.singletons(items: [T]) -> Grouping<T> {
   claim every item: T { result.has(item) == items.has(item) }
+  claim result.is_in_order_of(items)
   claim every a in items {
     every b in items { result.together(a, b) == (a == b) }
   }
@@ -143,6 +146,7 @@ pub fn Grouping.singletons(items: [T]) -> Grouping<T> {
 // Puts all the items in one group. Refining with this changes nothing.
 pub fn Grouping.one_group(items: [T]) -> Grouping<T> {
   claim every item: T { result.has(item) == items.has(item) }
+  claim result.is_in_order_of(items)
   claim every a in items {
     every b in items { result.together(a, b) }
   }
@@ -167,6 +171,9 @@ pub fn Grouping.items(self) -> List<T> {
 
 // Whether some group has both items. It's false if either isn't in the grouping.
 pub fn Grouping.together(self, a: read T, b: read T) -> Bool {
+  claim if result { @has(a) and @has(b) }
+  claim if a == b { result == @has(a) }
+
   @group_index(a) is some(group) and @group_index(b) == group
 }
 
