@@ -58,6 +58,16 @@ pub fn Grouping.of_labels<T: Key + Copy + Owned, Label: Key + Copy>(
       any i in 0..done { rows[i].0 == members.key_at(at) and rows[i].1 == labels[at] }
     }
 
+    invariant every later in 0..members.size {
+      every earlier in 0..later {
+        every at in 0..done {
+          if rows[at].0 == members.key_at(later) {
+            any before in 0..at { rows[before].0 == members.key_at(earlier) }
+          }
+        }
+      }
+    }
+
     if members.add(item) {
       labels.push(label)
     } else if members.position(item) is some(at) and labels[at] != label {

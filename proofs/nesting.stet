@@ -78,6 +78,34 @@ proof fn values_of_a_group<T: Key + Copy + Owned>(
   if end > 0 { values_of_a_group(items, inner, number, end - 1) }
 }
 
+// Two places in the lists hold the same group of `side` only if they're the same place.
+proof fn places_are_groups<T: Key + Copy + Owned>(
+  side: Grouping<T>,
+  nested: [List<List<T>>],
+  items: [T],
+  inner: Numbering,
+  outer: Numbering,
+  i: Int,
+  j: Int,
+  m: Int,
+  n: Int,
+) {
+  require is_numbering_of(side, items, inner)
+  require is_nested(nested, items, inner, outer, inner.group_count())
+  require 0 <= i < nested.size, 0 <= j < nested.size
+  require 0 <= m < nested[i].size, 0 <= n < nested[j].size
+
+  claim every a in nested[i][m] {
+    every b in nested[j][n] { side.together(a, b) == (i == j and m == n) }
+  }
+
+  first = numbers_inside(inner, outer, i, inner.group_count())[m]
+  second = numbers_inside(inner, outer, j, inner.group_count())[n]
+  prove (first == second) == (i == j and m == n)
+  values_of_a_group(items, inner, first, items.size)
+  values_of_a_group(items, inner, second, items.size)
+}
+
 // One side's lists have each of its groups once, and each block has the items that `outer` gives
 // it.
 proof fn nesting_lists_each_group<T: Key + Copy + Owned>(
@@ -102,6 +130,20 @@ proof fn nesting_lists_each_group<T: Key + Copy + Owned>(
   }
 
   claim every groups in nested { not groups.is_empty() }
+
+  prove every i, groups in nested {
+    every j, other_groups in nested {
+      every m, group in groups {
+        every n, other_group in other_groups {
+          every a in group {
+            every b in other_group { side.together(a, b) == (i == j and m == n) }
+          }
+        }
+      }
+    }
+  } by {
+    places_are_groups(side, nested, items, inner, outer, i, j, m, n)
+  }
 
   prove every number in 0..inner.group_count() {
     group = inner.values_in(number, items, items.size)
