@@ -101,6 +101,8 @@ proof fn places_are_groups<T: Key + Copy + Owned>(
 
   first = numbers_inside(inner, outer, i, inner.group_count())[m]
   second = numbers_inside(inner, outer, j, inner.group_count())[n]
+
+  // A group's number is in just one block's list, and only once there.
   prove (first == second) == (i == j and m == n)
   values_of_a_group(items, inner, first, items.size)
   values_of_a_group(items, inner, second, items.size)
@@ -155,16 +157,7 @@ proof fn nesting_lists_each_group<T: Key + Copy + Owned>(
     values_of_a_group(items, inner, number, items.size)
   }
 
-  prove every at in 0..items.size {
-    block_of(inner, outer, inner.group_at[at]) == outer.group_at[at]
-  }
-
-  prove every at in 0..items.size {
-    numbers_inside(inner, outer, outer.group_at[at], inner.group_count()).has(inner.group_at[at])
-  }
-
   prove every at, item in items { is_in(nested[outer.group_at[at]], item) }
-  prove every block, groups in nested { is_in(groups, items[outer.firsts[block]]) }
 }
 
 // Whether `joined` puts nothing together that `first` and `second` don't make it.

@@ -41,6 +41,7 @@ proof fn rows_agree<T: Key + Copy + Owned>(
     (a.numbering.group_at.get(i) == a.numbering.group_at.get(at)) == a.together(items[i], items[at])
   }
 
+  // The proof is found without this step, but only by a long search.
   prove every i in 0..at {
     (theirs.group_at.get(i) == theirs.group_at.get(at)) == b.together(items[i], items[at])
   }
