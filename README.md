@@ -45,21 +45,33 @@ The calls below need two groupings of the same items. Otherwise they fail with `
 | `a.disputed_pairs(b)` | How many pairs are together in one and apart in the other. |
 | `a.pair_counts(b)` | How many pairs are together in both, in only the first, in only the second, and in neither. |
 | `a.fewest_moves(b)` | The fewest items that have to change group to turn one into the other. |
-| `a.variation_of_information(b)` | A distance in bits. |
+| `a.variation_of_information(b)` | A distance in bits, from 0 to log2 of the number of items. |
 
 Lookups take constant time. The rest take time roughly in proportion to the items (for a product, the result's), which was 0.1 to 2 seconds for a million. The exception is `fewest_moves`, which has to search. On a million items it took about a second when the groupings mostly agreed and the groups were of one size, 8 seconds with hundreds of different sizes, and up to 21 seconds on unrelated random groupings.
 
 ## What's proved
 - `of` and `of_labels` keep exactly the items given, together exactly as given, and only refuse an item that's in two groups. `groups()` lists each item once, and no empty group.
+- `by_key` keeps exactly the items given, together exactly when their keys are equal. It calls the key once for each distinct item, and only fails if the key does.
 - Two groupings are equal exactly when they have the same items and put the same pairs together.
 - The common refinement has two items together exactly when both groupings do. The common coarsening has together all that either does, and subdivides every other grouping that does so.
 - Refining and coarsening are each commutative and associative.
 - A `:no` from `subdivides` names a pair that shows it, and a `:yes` means that there's no such pair.
 - `disputed_pairs` and `pair_counts` equal what you'd get by looking at every pair.
-- Refining, coarsening, `subdivides`, `changes_to` and the two pair counts fail exactly when the items differ.
+- `changes_to` reports each group of either grouping whole and exactly once. Each change has the same items before and after, and no part of it could be settled alone. It's unchanged if no items were parted or joined, split if some were only parted, merged if some were only joined, and tangled if both happened.
+- All eight calls that need the same items fail exactly when the items differ. The item that's named is really in just the grouping that it's said to be in.
 - `singletons`, `one_group`, `restricted_to` and `product` have the items and pairs described above.
+- Items are listed in the order in which they were first given, and groups in that of their first items. A refinement, a coarsening and a restriction keep the first grouping's order. A product lists its pairs by the first grouping's order, and then by the second's.
 
-The code is generic, and each proof is checked for Text or Int items. The proofs are about calls that return: indexes and sums that aren't proved safe are checked at run time.
+### Where the proofs stop
+- The code is generic, and each proof is checked for Text or Int items.
+- `by_key` is proved for a key that reads any table from Text to Int, which may lack some items. A key that gives a new answer each time only has an example test.
+- The proofs are about calls that return. Indexes and sums that aren't proved safe are checked at run time.
+- They assume the claims of std and of the graph library's union-find.
 
 ## What's only tested
-What `changes_to` reports, `fewest_moves` and `variation_of_information` are compared with a slow, plain model, on every two groupings of up to five items and on generated ones of up to 24. `by_key` with your own key, the order of listings and the printed text have example tests. test/large.stet runs the main operations on a million items.
+- **The count that `fewest_moves` gives.** The overlaps between groups that it starts from are proved exact, but the search for the best pairing is the graph library's min-cost flow, which isn't proved. It's compared with a search of every pairing (up to 12 groups a side, with overlaps of up to 2,000 items), with an assignment solver (up to 80 groups a side), and with known answers on a million items.
+- **The value of `variation_of_information`.** It starts from the same overlaps, and its floating-point arithmetic is compared with the model's.
+- **The order of what `changes_to` lists,** which is compared with the model's.
+- **The printed text, and that a product's limit is 2^32 - 1 items,** which have example tests.
+
+The model is a slow, plain version in tests/. The comparisons and distances are checked against it on every two groupings of up to five items and on generated ones of up to 24, and the order of listings on generated ones. test/large.stet runs the main operations on a million items.
