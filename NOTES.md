@@ -18,7 +18,7 @@
 - An empty list given to `of` adds no group. An item that's repeated within one group counts once.
 - A grouping may have no items. It then has no groups, and all its distances are 0.
 - Items are listed in the order in which they were first given, and groups in that of their first items. A result that's made from two groupings follows the first one's order, and a product's pairs with the same first half follow the second's. So equal groupings may list and print differently, and may name different pairs as evidence.
-- `by_key` calls the key once for each distinct item, in that order.
+- `by_key` calls the key once for each distinct item, in the order given.
 - A grouping can't be a Map's key or a Set's item, since its `==` ignores that order.
 - `together` is false if either item isn't in the grouping.
 - A grouping subdivides itself.
