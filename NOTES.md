@@ -24,4 +24,3 @@
 - A grouping subdivides itself.
 - `restricted_to` ignores items in its list that the grouping doesn't have.
 - A grouping holds at most 2^32 - 1 items, as a Set does. A larger product fails with `ProductTooLarge`, before anything is built.
-- `fewest_moves` may panic above 2^28 items, where the graph library's limit on edges can be reached.

@@ -47,7 +47,7 @@ The calls below need two groupings of the same items. Otherwise they fail with `
 | `a.fewest_moves(b)` | The fewest items that have to change group to turn one into the other. |
 | `a.variation_of_information(b)` | A distance in bits, from 0 to log2 of the number of items. |
 
-Lookups take constant time. The rest take time roughly in proportion to the items (for a product, the result's), which was 0.1 to 2 seconds for a million. The exception is `fewest_moves`, which has to search. On a million items it took about a second when the groupings mostly agreed and the groups were of one size, 8 seconds with hundreds of different sizes, and up to 21 seconds on unrelated random groupings.
+Lookups take constant time. The rest take time roughly in proportion to the items (for a product, the result's), which was 0.1 to 2 seconds for a million. The exception is `fewest_moves`, which has to search. On a million items it took under half a second when the groupings mostly agreed, and up to 3 seconds on long chains of overlapping groups and on unrelated random groupings.
 
 ## What's proved
 - `of` and `of_labels` keep exactly the items given, together exactly as given, and only refuse an item that's in two groups. `groups()` lists each item once, and no empty group.
@@ -69,9 +69,9 @@ Lookups take constant time. The rest take time roughly in proportion to the item
 - They assume the claims of std and of the graph library's union-find.
 
 ## What's only tested
-- **The count that `fewest_moves` gives.** The overlaps between groups that it starts from are proved exact, but the search for the best pairing is the graph library's min-cost flow, which isn't proved. It's compared with a search of every pairing (up to 12 groups a side, with overlaps of up to 2,000 items), with an assignment solver (up to 80 groups a side), and with known answers on a million items.
+- **The count that `fewest_moves` gives.** The overlaps between groups that it starts from are proved exact, but the search for the best pairing isn't proved. It's compared with a search of every pairing (up to 12 groups a side, with overlaps of up to 2,000 items), with an assignment solver (up to 80 groups a side), and with known answers on a million items.
 - **The value of `variation_of_information`.** It starts from the same overlaps, and its floating-point arithmetic is compared with the model's.
 - **The order of what `changes_to` lists,** which is compared with the model's.
 - **The printed text, and that a product's limit is 2^32 - 1 items,** which have example tests.
 
-The model is a slow, plain version in tests/. The comparisons and distances are checked against it on every two groupings of up to five items and on generated ones of up to 24, and the order of listings on generated ones. test/large.stet runs the main operations on a million items.
+The model is a slow, plain version in tests/. The comparisons and distances are checked against it on every two groupings of up to five items and on generated ones of up to 24, and the order of listings on generated ones. test/large.stet runs the main operations on a million items, and test/shapes.stet limits the time of each comparison on six shapes of that size.

@@ -48,7 +48,7 @@ pub fn Grouping.pair_counts(self, other: Grouping<T>) -> PairCounts fails Differ
 
 // The fewest items that have to move, each to another group or a new one, to turn one grouping into
 // the other. This is also called the transfer distance. It has to search for the best way to pair
-// the groups, so it's much slower than the other distances. Above 2^28 items it may panic.
+// the groups, so it can take several times as long as the other distances.
 pub fn Grouping.fewest_moves(self, other: Grouping<T>) -> Int fails DifferentItems<T> {
   claim succeeds == @has_same_items(other)
   claim if fails difference { @differs_by(other, difference) }

@@ -31,7 +31,7 @@ test "tangles of up to 80 groups agree with an assignment solver" (seed: u64) {
   (rows, columns) = (1 + rng.below(80), 1 + rng.below(80))
   overlaps = draw(edit rng, rows, columns, 3 * max(rows, columns), 40)
 
-  // This is another algorithm than the package's flow, and it works on the whole table.
+  // This is another algorithm than the package's search, and it works on the whole table.
   costs = overlaps.flatten().map(size => u32(40 - size))
   var staying = 0
   for row, partner in graph.min_cost_assignment(rows, columns, costs) {
