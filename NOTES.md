@@ -13,6 +13,7 @@
 5. If I'm told that one grouping doesn't subdivide another, I get a pair that really shows it. If I'm told that it does, there's no such pair.
 6. Each disputed pair is counted once, and no other pair is.
 7. Each group of either grouping is reported exactly once, as unchanged, split, merged or tangled.
+8. The number of moves that I'm told is enough to turn one grouping into the other, and no fewer would do.
 
 ## Other rules that a user would notice
 - An empty list given to `of` adds no group. An item that's repeated within one group counts once.

@@ -57,6 +57,7 @@ Lookups take constant time. The rest take time roughly in proportion to the item
 - Refining and coarsening are each commutative and associative.
 - A `:no` from `subdivides` names a pair that shows it, and a `:yes` means that there's no such pair.
 - `disputed_pairs` and `pair_counts` equal what you'd get by looking at every pair.
+- The count from `fewest_moves` is checked on every call, and one that passes is proved right: with that many items left out, the groupings can agree on all the rest, and with fewer they can't. The search itself isn't proved, so a bug in it would panic or hang, and never give a wrong count.
 - `changes_to` reports each group of either grouping whole and exactly once. Each change has the same items before and after, and no part of it could be settled alone. It's unchanged if no items were parted or joined, split if some were only parted, merged if some were only joined, and tangled if both happened.
 - All eight calls that need the same items fail exactly when the items differ. The item that's named is really in just the grouping that it's said to be in.
 - `singletons`, `one_group`, `restricted_to` and `product` have the items and pairs described above.
@@ -69,8 +70,8 @@ Lookups take constant time. The rest take time roughly in proportion to the item
 - They assume the claims of std and of the graph library's union-find.
 
 ## What's only tested
-- **The count that `fewest_moves` gives.** The overlaps between groups that it starts from are proved exact, but the search for the best pairing isn't proved. It's compared with a search of every pairing (up to 12 groups a side, with overlaps of up to 2,000 items), with an assignment solver (up to 80 groups a side), and with known answers on a million items.
-- **The value of `variation_of_information`.** It starts from the same overlaps, and its floating-point arithmetic is compared with the model's.
+- **That `fewest_moves` always finds an answer, and how soon.** It's compared with a search of every pairing (up to 12 groups a side, with overlaps of up to 2,000 items), with an assignment solver (up to 80 groups a side), and with known answers on a million items.
+- **The value of `variation_of_information`.** The overlaps between groups that it starts from are proved exact, and its floating-point arithmetic is compared with the model's.
 - **The order of what `changes_to` lists,** which is compared with the model's.
 - **The printed text, and that a product's limit is 2^32 - 1 items,** which have example tests.
 

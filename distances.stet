@@ -53,7 +53,38 @@ pub fn Grouping.fewest_moves(self, other: Grouping<T>) -> Int fails DifferentIte
   claim succeeds == @has_same_items(other)
   claim if fails difference { @differs_by(other, difference) }
 
-  @size() - matching.most_shared(@numbering, @align(other))
+  // That many moves are enough.
+  claim if succeeds {
+    any staying: List<T> {
+      @agrees_on(other, staying) and @count_outside(staying) == result
+    }
+  }
+
+  // No fewer would do.
+  claim if succeeds {
+    every staying: List<T> {
+      if @agrees_on(other, staying) { @count_outside(staying) >= result }
+    }
+  }
+
+  theirs = @align(other)
+  stays = matching.most_staying(@numbering, theirs)
+
+  spec items = @items()
+  spec kept = items.filter(item => @members.position(item) is some(at) and stays[at])
+  prove items.map(item => kept.has(item)) == stays
+  prove @agrees_on(other, kept) and @count_outside(kept) == @size() - stays.count(mark => mark)
+  prove every staying: List<T> {
+    if @agrees_on(other, staying) {
+      @count_outside(staying) >= @size() - stays.count(mark => mark)
+    }
+  } by {
+    spec marks = items.map(item => staying.has(item))
+    prove matching.can_stay(@numbering, theirs, marks)
+    prove @count_outside(staying) == @size() - marks.count(mark => mark)
+  }
+
+  @size() - stays.count(mark => mark)
 }
 
 // The variation of information, in bits: what each grouping says about a random item that the other
@@ -78,6 +109,19 @@ pub fn Grouping.variation_of_information(self, other: Grouping<T>) -> F64 fails 
 
   // Rounding can take the sum just past its limit, which callers divide by to get a share.
   min(math.sum(terms), F64(@size()).log2())
+}
+
+// Whether each pair of these items is together in both groupings or apart in both. If so, they can
+// all stay where they are while the rest move, and otherwise they can't.
+pub spec fn Grouping.agrees_on(self, other: Grouping<T>, items: [T]) -> Bool {
+  every a in items {
+    every b in items { @together(a, b) == other.together(a, b) }
+  }
+}
+
+// How many of this grouping's items aren't in the list.
+pub spec fn Grouping.count_outside(self, items: [T]) -> Int {
+  @items().count(item => not items.has(item))
 }
 
 // Looks at each pair of items once, and counts those that are together or apart as asked.

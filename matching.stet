@@ -1,14 +1,53 @@
-// Pairs the groups of one numbering with those of another, so that they share as much as possible.
+// Finds the most positions that two numberings agree on. The search in pairing.stet isn't proved,
+// so its answer is checked here on every call.
+
+part proofs/prices
+
 import ./numbering { Numbering }
 import ./pairing { Pairing }
 
-// The most positions that paired groups can share, when no group is in more than one pair.
-pub fn most_shared(first: Numbering, second: Numbering) -> Int {
+// Marks as many positions as can stay where they are while one numbering is turned into the other.
+pub fn most_staying(first: Numbering, second: Numbering) -> List<Bool> {
   require first.size() == second.size()
+  claim can_stay(first, second, result)
+  claim every marks: List<Bool> {
+    if can_stay(first, second, marks) { marks.count(mark => mark) <= result.count(mark => mark) }
+  }
 
   overlaps = first.overlaps(second)
   best = Pairing.best(overlaps, first.group_count(), second.group_count())
-  overlaps
-    .filter(overlap => best.column_of[overlap.first] == overlap.second)
-    .sum(overlap => overlap.size)
+  stays = List.filled_by(first.size(), at => {
+    (row, column) = (first.group_at[at], second.group_at[at])
+    best.column_of[row] == column and best.row_of[column] == row
+  })
+
+  // Prices that cover every overlap are a limit on what can stay, so a pairing that reaches their
+  // total is the best.
+  (row_prices, column_prices) = (best.row_prices, best.column_prices)
+  is_covered = overlaps.all(overlap => {
+    overlap.size <= row_prices[overlap.first] + column_prices[overlap.second]
+  })
+
+  if not is_covered or stays.count(mark => mark) != row_prices.sum() + column_prices.sum() {
+    panic("the search's prices don't show that its pairing is the best")
+  }
+
+  prove every marks: List<Bool> {
+    if can_stay(first, second, marks) {
+      marks.count(mark => mark) <= row_prices.sum() + column_prices.sum()
+    }
+  } by {
+    prices_are_a_limit(first, second, marks, row_prices, column_prices, marks.size)
+  }
+
+  stays
+}
+
+// Whether the numberings agree on every pair of marked positions.
+pub spec fn can_stay(first: Numbering, second: Numbering, marks: [Bool]) -> Bool {
+  marks.size == first.size() and marks.size == second.size() and every i in 0..marks.size {
+    every j in 0..marks.size {
+      if marks[i] and marks[j] { first.together(i, j) == second.together(i, j) }
+    }
+  }
 }
