@@ -1,5 +1,6 @@
-// Checks `fewest_moves` where groups share many items. The model in model.tests lists each item, so
-// it only reaches overlaps of a few, and can't show that the search weighs large ones exactly.
+// Checks `fewest_moves` and `variation_of_information` where groups share many items. The model in
+// model.tests lists each item, so it only reaches overlaps of a few, and can't show that large ones
+// are weighed exactly.
 import graph
 import groupings { Grouping }
 import random
@@ -41,6 +42,17 @@ test "tangles of up to 80 groups agree with an assignment solver" (seed: u64) {
   expect moves(overlaps) == total(overlaps) - staying
 }
 
+test "the variation of information agrees with the entropies of uneven overlaps" (seed: u64) {
+  set_time_limit(120s)
+  var rng = random.new(seed)
+  (rows, columns) = (1 + rng.below(12), 1 + rng.below(12))
+  expect_right_bits(draw(edit rng, rows, columns, 24, 2000))
+}
+
+test "a large group doesn't hide what small ones add to the variation of information" {
+  expect_right_bits([[70_000, 1, 0], [0, 3, 2], [66_000, 2, 0]])
+}
+
 // Fills some cells of a table. Half are nearly as large as they can be, so that there are near
 // ties, which a search that rounded its costs would get wrong.
 fn draw(edit rng: random.Rng, rows: Int, columns: Int, cells: Int, largest: Int) -> Overlaps {
@@ -54,9 +66,8 @@ fn draw(edit rng: random.Rng, rows: Int, columns: Int, cells: Int, largest: Int)
   overlaps
 }
 
-// The package's answer for two groupings that overlap like this, which has to be the same both
-// ways.
-fn moves(overlaps: Overlaps) -> Int {
+// Two groupings that overlap like this.
+fn groupings_with(overlaps: Overlaps) -> (Grouping<Int>, Grouping<Int>) {
   var cell_of = List<(Int, Int)>()
   for row, sizes in overlaps {
     for column, size in sizes { cell_of.grow_by(size, (row, column)) }
@@ -65,9 +76,37 @@ fn moves(overlaps: Overlaps) -> Int {
   items = List.filled_by(cell_of.size, item => Int(item))
   first = Grouping.by_key(items, item => cell_of[item].0)
   second = Grouping.by_key(items.reversed(), item => cell_of[item].1)
+  (first, second)
+}
+
+// The package's answer, which has to be the same both ways.
+fn moves(overlaps: Overlaps) -> Int {
+  (first, second) = groupings_with(overlaps)
   count = first.fewest_moves(second)
   expect second.fewest_moves(first) == count
   count
+}
+
+fn expect_right_bits(overlaps: Overlaps) {
+  row_sizes = overlaps.map(row => row.sum())
+  column_sizes = List.filled_by(overlaps[0].size, column => overlaps.sum(row => row[column]))
+  expected = 2.0 * entropy(overlaps.flatten()) - entropy(row_sizes) - entropy(column_sizes)
+
+  (first, second) = groupings_with(overlaps)
+  bits = first.variation_of_information(second)
+  expect (bits - expected).abs() < 1e-12
+  expect second.variation_of_information(first) == bits
+}
+
+// The mean number of bits that it takes to name an item's group, among groups of these sizes.
+fn entropy(sizes: [Int]) -> F64 {
+  var bits = 0.0
+  for size in sizes.filter(size => size > 0) {
+    share = F64(size) / F64(sizes.sum())
+    bits -= share * share.log2()
+  }
+
+  bits
 }
 
 fn total(overlaps: Overlaps) -> Int { overlaps.sum(row => row.sum()) }
