@@ -60,7 +60,7 @@ Lookups take constant time. The rest take time roughly in proportion to the item
 - The count from `fewest_moves` is checked on every call, and one that passes is proved right: with that many items left out, the groupings can agree on all the rest, and with fewer they can't. The search itself isn't proved, so a bug in it would panic or hang, and never give a wrong count.
 - `changes_to` reports each group of either grouping whole and exactly once. Each change has the same items before and after, and no part of it could be settled alone. It's unchanged if no items were parted or joined, split if some were only parted, merged if some were only joined, and tangled if both happened.
 - All eight calls that need the same items fail exactly when the items differ. The item that's named is really in just the grouping that it's said to be in.
-- `singletons`, `one_group`, `restricted_to` and `product` have the items and pairs described above.
+- `singletons`, `one_group`, `restricted_to` and `product` have the items and pairs described above. A product is only refused if it's over the limit, and the refusal has both groupings' sizes.
 - Items are listed in the order in which they were first given, and groups in that of their first items. A refinement, a coarsening and a restriction keep the first grouping's order. A product lists its pairs by the first grouping's order, and then by the second's.
 
 ### Where the proofs stop

@@ -334,6 +334,10 @@ pub fn Grouping.product<T: Key + Copy + Owned, U: Key + Copy + Owned>(
   other: Grouping<U>,
 ) -> Grouping<(T, U)> fails ProductTooLarge {
   claim fails == (@size() * other.size() > max_items)
+  claim if fails ProductTooLarge { first_size, second_size } {
+    first_size == @size() and second_size == other.size()
+  }
+
   claim if succeeds {
     every pair: (T, U) { result.has(pair) == (@has(pair.0) and other.has(pair.1)) }
   }

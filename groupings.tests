@@ -138,6 +138,14 @@ test "a product that can't be held is refused before it's built" {
     == "a product of 65536 by 65536 items would have more than 4294967295"
 }
 
+test "a refused product says which grouping had which size" {
+  short = Grouping.one_group(List.filled_by(50_000, n => n))
+  long = Grouping.one_group(List.filled_by(90_000, n => n))
+  too_large = ProductTooLarge { first_size: 50_000, second_size: 90_000 }
+  expect short.product(long) fails too_large
+  expect "{too_large}" == "a product of 50000 by 90000 items would have more than 4294967295"
+}
+
 test "each pair is counted once, by which groupings have it together" {
   first = Grouping<Int>.of([[1, 2, 3], [4], [5]])
   second = Grouping<Int>.of([[5], [4, 3], [2, 1]])
