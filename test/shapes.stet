@@ -1,4 +1,4 @@
-// Checks that comparing two groupings takes time roughly in proportion to their items, however
+// Checks that working with two groupings takes time roughly in proportion to their items, however
 // their groups overlap and whatever order the items were given in. Each time is judged against
 // that of building the groupings, so that the machine's speed doesn't matter.
 import groupings { Grouping }
@@ -71,6 +71,8 @@ fn main() {
     building = Clock.monotonic() - start
 
     for (name, taken) in [
+      ("groups and of", time(() => Grouping.of(a.groups()))),
+      ("restricted_to", time(() => a.restricted_to(items[1..]))),
       ("==", time(() => a == b)),
       ("subdivides", time(() => a.subdivides(b))),
       ("common_refinement", time(() => a.common_refinement(b))),
