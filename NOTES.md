@@ -1,12 +1,7 @@
 # Notes
 
 ## Open questions about the spec
-- **What is a "product"?** Some books use the word for the common refinement. The spec lists the two separately, so here it's the Cartesian product: a grouping of all pairs `(x, y)`, in which two pairs are together when both of their halves are.
-- **Which "distances"?** The spec only names disputed pairs. The package also gives the fewest items that have to move, and the variation of information.
-- **What if two groupings don't have the same items?** The spec assumes that they do. Comparing or combining them fails and names an item that only one has, so that a missing customer is never silently dropped. `==` just says false.
-- **Should the caller be able to limit a product's size?** It's built in full, which took about 200 bytes a pair with short texts. So memory runs out long before `ProductTooLarge` applies: 20,000 by 20,000 items would need about 80 GB. The alternative is a limit that the caller passes.
-- **Should equal groupings also list alike?** They list in the order given, since items needn't have an order of their own. So `==` doesn't show that a saved `group_index` still holds, and a grouping can't be a Map's key or an item of another grouping. The alternative is to sort, and accept only items that can be ordered.
-- **Should the answer of `subdivides` print?** An importer can print every other result, but has to match this one and word it. The alternative is a fixed text, such as "no: Ann and Bo".
+None.
 
 ## Rules that must always hold
 1. Every item that I put in is in exactly one group, and no group is empty.
@@ -25,6 +20,6 @@
 - `by_key` calls the key once for each distinct item, in the order given.
 - A grouping can't be a Map's key or a Set's item, since its `==` ignores that order.
 - `together` is false if either item isn't in the grouping.
-- A grouping subdivides itself.
+- A grouping subdivides itself. The answer of `subdivides` doesn't print, so an importer matches it and words it.
 - `restricted_to` ignores items in its list that the grouping doesn't have.
-- A grouping holds at most 2^32 - 1 items, as a Set does. A larger product fails with `ProductTooLarge`, before anything is built.
+- A grouping holds at most 2^32 - 1 items, as a Set does. A larger product fails with `ProductTooLarge`, before anything is built. A product has no other limit.
