@@ -12,6 +12,9 @@ None.
 6. Each disputed pair is counted once, and no other pair is.
 7. Each group of either grouping is reported exactly once, as unchanged, split, merged or tangled.
 8. The number of moves that I'm told is enough to turn one grouping into the other, and no fewer would do.
+9. Carrying out a whole plan gives the second grouping, no item that must stay moves, and no such plan is shorter. With none listed, its length is the fewest moves that I'm told.
+10. A refusal of a plan or of names gives an item or a pair that really shows it, or the true number of missing names.
+11. After a plan, two items have the same name exactly when the second grouping has them together, and an item's name changes exactly when it moves.
 
 ## Other rules that a user would notice
 - An empty list given to `of` adds no group. An item that's repeated within one group counts once.
@@ -23,3 +26,12 @@ None.
 - A grouping subdivides itself. The answer of `subdivides` doesn't print, so an importer matches it and words it.
 - `restricted_to` ignores items in its list that the grouping doesn't have.
 - A grouping holds at most 2^32 - 1 items, as a Set does. A larger product fails with `ProductTooLarge`, before anything is built. A product has no other limit.
+- In a plan, a group of the first carries on as one group of the second, and no two as the same one. It only carries on if some item stays in it. An item stays if its group carries on as the one that holds it in the second, and every other item moves once.
+- Where plans tie, any may be given, but the same input always gives the same one. The order and repeats of the items that must stay make no difference to it.
+- A plan's lists follow the first grouping's order, with new groups in the order in which moves first reach them.
+- A plan prints one line for each move and nothing else, so one with no moves prints as empty text. A line calls a group that carries on after the first item that stays in it, and a closing or a new one after its first item.
+- Two plans are equal if their groupings are equal and the same items move.
+- A plan is refused first for different items, then for a listed item that the groupings don't have, and then for two listed items that can't both stay.
+- In a stage, items that join the same new group are together, and a closing group lasts until its last item leaves. Listed items that have no move, or are unknown, are ignored.
+- A group that carries on keeps its name. New groups take spare names in order, skipping any that's already taken or that the rows use, even for a group that closes.
+- Rows that don't describe the first grouping are refused before too few spare names are. A row that's repeated counts once, and the names afterwards have one row for each item, in the first grouping's order.
