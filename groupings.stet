@@ -2,11 +2,12 @@
 
 pub module
 
-part changes, distances, proofs/listings, proofs/nesting, proofs/pairs
+part changes, distances, plans, proofs/listings, proofs/nesting, proofs/pairs
 
 import math
 import ./matching
 import ./numbering { Numbering }
+import ./places { Places }
 
 // A Set holds no more than this.
 const max_items = (1 << 32) - 1

@@ -1,0 +1,77 @@
+// Examples of plans, as a user sees them.
+import groupings { CarriedOn, Grouping, Move, Plan }
+
+// Each letter is an item, and spaces part the groups.
+fn letters(groups: Str) -> Grouping<Text> {
+  lists = groups.words().map(group => group.char_list().map(letter => "{letter}"))
+  Grouping.of(lists) catch _ { panic("an example has each letter once") }
+}
+
+fn carried_on(plan: Plan<Text>) -> List<(Size, Size)> {
+  plan.carried_on().map(group => (group.first, group.second))
+}
+
+fn moves(plan: Plan<Text>) -> List<(Text, Size, Size)> {
+  plan.moves().map(move => (move.item, move.from, move.to))
+}
+
+test "a plan says who moves where, by each grouping's own indexes" {
+  first = Grouping<Text>.of([["Ann", "Bo", "Cy"], ["Di", "Ed"]])
+  plan = first.plan_to(Grouping.of([["Ed", "Di", "Cy"], ["Bo", "Ann"]]))
+  expect plan.carried_on() == [CarriedOn { first: 0, second: 1 }, CarriedOn { first: 1, second: 0 }]
+  expect plan.closed_groups().is_empty() and plan.new_groups().is_empty()
+  expect plan.moves() == [Move { item: "Cy", from: 0, to: 0 }]
+  expect "{plan}" == "Cy moves from Ann's group to Di's group"
+}
+
+test "a plan doesn't always keep the largest overlap in place" {
+  plan = letters("abcde fg").plan_to(letters("abcfg de"))
+  expect moves(plan) == [("a", 0, 0), ("b", 0, 0), ("c", 0, 0)]
+  expect carried_on(plan) == [(0, 1), (1, 0)]
+  expect plan.closed_groups().is_empty() and plan.new_groups().is_empty()
+  expect "{plan}".lines() == [
+    "a moves from d's group to f's group",
+    "b moves from d's group to f's group",
+    "c moves from d's group to f's group",
+  ]
+}
+
+test "a split makes a new group, and a merge closes one" {
+  split = letters("ab").plan_to(letters("a b"))
+  expect split.moves().size == 1 and split.new_groups() == [split.moves()[0].to]
+
+  plan = letters("abcdefg hij kl").plan_to(letters("e gd abcf hijkl"))
+  expect carried_on(plan) == [(0, 2), (1, 3)]
+  expect plan.closed_groups() == [2] and plan.new_groups() == [1, 0]
+  expect "{plan}".lines() == [
+    "d moves from a's group to d's new group",
+    "e moves from a's group to e's new group",
+    "g moves from a's group to d's new group",
+    "k moves from k's old group to h's group",
+    "l moves from k's old group to h's group",
+  ]
+}
+
+test "nobody moves between equal groupings" {
+  plan = letters("ab c").plan_to(letters("c ba"))
+  expect plan.moves().is_empty() and carried_on(plan) == [(0, 1), (1, 0)]
+
+  empty = letters("").plan_to(letters(""))
+  expect empty.moves().is_empty() and empty.carried_on().is_empty() and "{empty}" == ""
+  expect empty.closed_groups().is_empty() and empty.new_groups().is_empty()
+}
+
+test "there's no plan between groupings of different items" {
+  expect letters("ab").plan_to(letters("a")) fails :only_in_first("b")
+  expect letters("a").plan_to(letters("ab")) fails :only_in_second("b")
+}
+
+test "plans are equal if their groupings are, and the same items move" {
+  plan = letters("abc").plan_to(letters("ab c"))
+  expect plan == letters("cba").plan_to(letters("c ba"))
+  expect plan != letters("abc").plan_to(letters("ac b"))
+  expect letters("ab cd e").plan_to(letters("abe cd"))
+    != letters("ab cd e").plan_to(letters("ab cde"))
+  expect letters("abe cd").plan_to(letters("ab cd e"))
+    != letters("ab cde").plan_to(letters("ab cd e"))
+}

@@ -1,0 +1,51 @@
+// Checks plans against the model, and against the rules that they have to follow.
+import groupings { Grouping, Plan }
+import ./model { Model, Rows, all_models, fewest_moves, real }
+
+test "the plans between every two groupings of up to five items follow the rules" {
+  set_time_limit(120s)
+  for size in 0..=5 {
+    models = all_models(size)
+    for i, first in models {
+      for j, second in models { check_all(first, second, i * models.size + j) }
+    }
+  }
+}
+
+test "the plans between larger groupings follow the rules" (rows: Rows, seed: u16) {
+  check_all(rows.map(row => Int(row.first)), rows.map(row => Int(row.second)), seed)
+}
+
+fn check_all(first: Model, second: Model, seed: Int) {
+  (a, b) = (real(first, seed), real(second, seed + 1))
+  plan = a.plan_to(b)
+  check_lists(plan, a, b)
+  expect plan.moves().size == fewest_moves(first, second)
+  expect plan.moves() == a.plan_to(b).moves()
+}
+
+// The groups that carry on decide all the rest of a plan.
+fn check_lists(plan: Plan<Int>, a: Grouping<Int>, b: Grouping<Int>) {
+  pairs = plan.carried_on().map(group => (group.first, group.second))
+  expect pairs.is_sorted()
+  expect Set.of(pairs.map(pair => pair.0)).size == pairs.size
+  expect Set.of(pairs.map(pair => pair.1)).size == pairs.size
+
+  routes = a.items().map(item => (item, index_in(a, item), index_in(b, item)))
+  expect pairs.all(pair => routes.any(((_, from, to)) => (from, to) == pair))
+
+  moves = routes.filter(((_, from, to)) => not pairs.has((from, to)))
+  expect plan.moves().map(move => (move.item, move.from, move.to)) == moves
+  expect "{plan}".lines().map(line => line.cut(' ').0.to_int()) == moves.map(move => some(move.0))
+
+  groups = List.filled_by(a.group_count(), group => Size(group))
+  expect plan.closed_groups() == groups.filter(group => not pairs.any(pair => pair.0 == group))
+
+  reached = Set.of(moves.map(move => move.2)).keys()
+  expect plan.new_groups() == reached.filter(group => not pairs.any(pair => pair.1 == group))
+  expect pairs.size + plan.new_groups().size == b.group_count()
+}
+
+fn index_in(grouping: Grouping<Int>, item: Int) -> Size {
+  grouping.groups().find_where(group => group.has(item)) else panic("it has every item")
+}
