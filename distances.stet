@@ -68,7 +68,7 @@ pub fn Grouping.fewest_moves(self, other: Grouping<T>) -> Int fails DifferentIte
   }
 
   theirs = @align(other)
-  stays = matching.most_staying(@numbering, theirs)
+  stays = matching.most_staying(@numbering, theirs, [])
 
   spec items = @items()
   spec kept = items.filter(item => @members.position(item) is some(at) and stays[at])

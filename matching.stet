@@ -7,14 +7,22 @@ import ./numbering { Numbering }
 import ./pairing { Pairing }
 
 // Marks as many positions as can stay where they are while one numbering is turned into the other.
-pub fn most_staying(first: Numbering, second: Numbering) -> List<Bool> {
+// They include those that are pinned, which the numberings have to agree on.
+pub fn most_staying(first: Numbering, second: Numbering, pinned: [Size]) -> List<Bool> {
   require first.size() == second.size()
-  claim can_stay(first, second, result)
+  claim can_stay(first, second, result) and has_marked(result, pinned)
   claim every marks: List<Bool> {
-    if can_stay(first, second, marks) { marks.count(mark => mark) <= result.count(mark => mark) }
+    if can_stay(first, second, marks) and has_marked(marks, pinned) {
+      marks.count(mark => mark) <= result.count(mark => mark)
+    }
   }
 
-  overlaps = first.overlaps(second)
+  // A group with a pinned position can only pair with that position's other group. That leaves
+  // their overlap with no rival, so the best pairing has it.
+  (row_pins, column_pins) = (first.first_among(pinned), second.first_among(pinned))
+  var overlaps = first.overlaps(second)
+  overlaps.retain(overlap => row_pins[overlap.first] == column_pins[overlap.second])
+
   best = Pairing.best(overlaps, first.group_count(), second.group_count())
   stays = List.filled_by(first.size(), at => {
     (row, column) = (first.group_at[at], second.group_at[at])
@@ -32,8 +40,10 @@ pub fn most_staying(first: Numbering, second: Numbering) -> List<Bool> {
     panic("the search's prices don't show that its pairing is the best")
   }
 
+  if not pinned.all(at => stays[at]) { panic("the search's pairing moves a pinned position") }
+
   prove every marks: List<Bool> {
-    if can_stay(first, second, marks) {
+    if can_stay(first, second, marks) and has_marked(marks, pinned) {
       marks.count(mark => mark) <= row_prices.sum() + column_prices.sum()
     }
   } by {
@@ -41,6 +51,29 @@ pub fn most_staying(first: Numbering, second: Numbering) -> List<Bool> {
   }
 
   stays
+}
+
+// Returns two pinned positions that one numbering has together and the other has apart, if there
+// are any.
+pub fn disputed_pins(first: Numbering, second: Numbering, pinned: [Size]) -> (Size, Size)? {
+  require first.size() == second.size()
+
+  (row_pins, column_pins) = (first.first_among(pinned), second.first_among(pinned))
+  for at in pinned {
+    if row_pins[first.group_at[at]] is some(pin) and not second.together(pin, at) {
+      return (pin, at)
+    }
+
+    if column_pins[second.group_at[at]] is some(pin) and not first.together(pin, at) {
+      return (pin, at)
+    }
+  }
+
+  none
+}
+
+pub spec fn has_marked(marks: [Bool], positions: [Size]) -> Bool {
+  every at in positions { at < marks.size and marks[at] }
 }
 
 // Whether the numberings agree on every pair of marked positions.

@@ -87,6 +87,16 @@ pub fn Numbering.pair_split_by(self, other: Numbering) -> (Size, Size)? {
   none
 }
 
+// For each group, the first position in the list that's in it, if any is.
+pub fn Numbering.first_among(self, positions: [Size]) -> List<Size?> {
+  var found: List<Size?> = List.filled(@group_count(), none)
+  for at in positions {
+    if found[@group_at[at]] is none { found[@group_at[at]] = at }
+  }
+
+  found
+}
+
 // The common refinement.
 pub fn Numbering.meet(self, other: Numbering) -> Numbering {
   require other.size() == @size()

@@ -29,18 +29,20 @@ pub fn Pairing.best(overlaps: [Overlap], row_count: Size, column_count: Size) ->
   var pairing = Pairing {
     column_of: List.filled(row_count, none),
     row_of: List.filled(column_count, none),
-    row_prices: rows.map(row => row[0].size),
+    row_prices: rows.map(row => row.first()?.size else 0),
     column_prices: List.filled(column_count, 0),
   }
 
-  // A row joins the search when the price falls to that of its largest overlap.
+  // A row joins the search when the price falls to that of its largest overlap. One with no
+  // overlaps never does.
   var waiting = List.filled_by(row_count, row => Size(row))
   waiting.sort_by_int(row => pairing.row_prices[row])
   highest = pairing.row_prices.max() else return pairing
 
   var unpaired = List<Size>(), depths: List<Size?> = List.filled(row_count, none)
   for price in reverse 1..=highest {
-    unpaired.append(waiting.split_off(waiting.partition_point(row => rows[row][0].size < price)))
+    still_waiting = waiting.partition_point(row => pairing.row_prices[row] < price)
+    unpaired.append(waiting.split_off(still_waiting))
     pairing.settle_price(rows, edit unpaired, edit depths)
   }
 

@@ -16,10 +16,37 @@ pub data CarriedOn { first: Size, second: Size }
 // An item leaves a group of the first grouping, and joins a group of the second.
 pub data Move<T: Owned> { item: T, from: Size, to: Size }
 
-// Plans the fewest moves that turn this grouping into `other`.
-pub fn Grouping.plan_to(self, other: Grouping<T>) -> Plan<T> fails DifferentItems<T> {
+// Why no plan leaves all the listed items in place. Two that are `parted` are together in the first
+// grouping and apart in the second, and two that are `joined` are the other way around.
+pub type CantStay<T: Owned> = unknown(T) | parted(T, T) | joined(T, T)
+
+CantStay<T: Shown> is Shown {
+  fn text(self) -> Text {
+    match self {
+      :unknown(item) => "{item} must stay, but isn't in the groupings"
+      :parted(a, b) => "{a} and {b} can't both stay, as only the first grouping has them together"
+      :joined(a, b) => "{a} and {b} can't both stay, as only the second grouping has them together"
+    }
+  }
+}
+
+// Plans the fewest moves that turn this grouping into `other`, without moving any item that's in
+// `must_stay`. A repeat in that list counts once.
+pub fn Grouping.plan_to(self, other: Grouping<T>, must_stay: [T] = []) -> Plan<T>
+    fails DifferentItems<T> | CantStay<T> {
   theirs = @align(other)
-  stays = matching.most_staying(@numbering, theirs)
+
+  var pinned = List<Size>()
+  for item in must_stay {
+    pinned.push(@members.position(item) else fail CantStay.unknown(item))
+  }
+
+  if matching.disputed_pins(@numbering, theirs, pinned) is some((i, j)) {
+    (a, b) = (copy @members.key_at(i), copy @members.key_at(j))
+    fail if @numbering.together(i, j) { CantStay.parted(a, b) } else { CantStay.joined(a, b) }
+  }
+
+  stays = matching.most_staying(@numbering, theirs, pinned)
   Plan { first: self, second: other, places: Places.of(@numbering, theirs, stays) }
 }
 

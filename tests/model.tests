@@ -99,20 +99,24 @@ pub fn entropy(model: Model) -> F64 {
 // Tries every way to rename the first's groups after the second's, and counts the items that are
 // left with the wrong name.
 pub fn fewest_moves(first: Model, second: Model) -> Int {
-  groups = groups_of(first).map(group => group.map(item => second[item]))
-  first.size - most_staying(groups, [])
+  fewest_moves_keeping(first, second, []) else panic("there's a way if every item may move")
 }
 
-// Each group is the names that its items need. It can take any of those that isn't taken, or none.
-fn most_staying(groups: [List<Int>], taken: [Int]) -> Int {
-  group = groups.first() else return 0
-  var best = most_staying(groups[1..], taken)
-  for name in Set.of(group) {
-    if not taken.has(name) {
-      best =
-        max(best, group.count(needed => needed == name) + most_staying(groups[1..], taken + [name]))
-    }
-  }
+// The same, for just the ways that leave these items with the right name. There may be none.
+pub fn fewest_moves_keeping(first: Model, second: Model, must_stay: [Int]) -> Int? {
+  first.size - try most_staying(groups_of(first), second, must_stay, [])
+}
 
-  best
+// Each group can take any name that one of its items needs and that isn't taken, or none.
+fn most_staying(groups: [List<Int>], second: Model, must_stay: [Int], taken: [Int]) -> Int? {
+  group = groups.first() else return 0
+  names = Set.of(group.map(item => second[item])).keys().filter(name => not taken.has(name))
+  choices: List<List<Int>> = [[]] + names.map(name => List.filled(1, name))
+  totals = choices.filter_map(chosen => {
+    if group.any(item => must_stay.has(item) and not chosen.has(second[item])) { return none }
+    rest = try most_staying(groups[1..], second, must_stay, taken + chosen)
+    group.count(item => chosen.has(second[item])) + rest
+  })
+
+  totals.max()
 }

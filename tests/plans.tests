@@ -1,5 +1,5 @@
 // Examples of plans, as a user sees them.
-import groupings { CarriedOn, Grouping, Move, Plan }
+import groupings { CantStay, CarriedOn, Grouping, Move, Plan }
 
 // Each letter is an item, and spaces part the groups.
 fn letters(groups: Str) -> Grouping<Text> {
@@ -74,4 +74,40 @@ test "plans are equal if their groupings are, and the same items move" {
     != letters("ab cd e").plan_to(letters("ab cde"))
   expect letters("abe cd").plan_to(letters("ab cd e"))
     != letters("ab cde").plan_to(letters("ab cd e"))
+}
+
+test "an item that must stay can make a plan longer" {
+  plan = letters("abcde fg").plan_to(letters("abcfg de"), must_stay: ["a"])
+  expect moves(plan) == [("d", 0, 1), ("e", 0, 1), ("f", 1, 0), ("g", 1, 0)]
+  expect carried_on(plan) == [(0, 0)]
+  expect plan.closed_groups() == [1] and plan.new_groups() == [1]
+}
+
+test "listing items that would stay anyway changes nothing, and a repeat counts once" {
+  (first, second) = (letters("abcde fg"), letters("abcfg de"))
+  expect first.plan_to(second, ["d", "f", "d"]) == first.plan_to(second)
+}
+
+test "an item that must stay settles a tie" {
+  (first, second) = (letters("ab"), letters("a b"))
+  expect moves(first.plan_to(second, ["b"])) == [("a", 0, 0)]
+  expect moves(first.plan_to(second, ["a"])) == [("b", 0, 1)]
+  expect first.plan_to(second, ["b"]) != first.plan_to(second, ["a"])
+}
+
+test "two items that can't both stay are named" {
+  (first, second) = (letters("abcde fg"), letters("abcfg de"))
+  expect first.plan_to(second, ["a", "d"]) fails CantStay.parted("a", "d")
+  expect first.plan_to(second, ["a", "f"]) fails CantStay.joined("a", "f")
+  expect "{CantStay.parted(1, 2)}"
+    == "1 and 2 can't both stay, as only the first grouping has them together"
+  expect "{CantStay.joined(1, 2)}"
+    == "1 and 2 can't both stay, as only the second grouping has them together"
+}
+
+test "an unknown item that must stay is refused before a pair, and after different items" {
+  (first, second) = (letters("abcde fg"), letters("abcfg de"))
+  expect first.plan_to(second, ["a", "d", "z"]) fails CantStay.unknown("z")
+  expect letters("ab").plan_to(letters("a"), ["z"]) fails :only_in_first("b")
+  expect "{CantStay.unknown(9)}" == "9 must stay, but isn't in the groupings"
 }

@@ -1,27 +1,64 @@
 // Checks plans against the model, and against the rules that they have to follow.
-import groupings { Grouping, Plan }
-import ./model { Model, Rows, all_models, fewest_moves, real }
+import groupings { CantStay, Grouping, Plan }
+import ./model { Model, Rows, all_models, fewest_moves_keeping, real }
 
 test "the plans between every two groupings of up to five items follow the rules" {
   set_time_limit(120s)
   for size in 0..=5 {
     models = all_models(size)
     for i, first in models {
-      for j, second in models { check_all(first, second, i * models.size + j) }
+      for j, second in models { check_all(first, second, [], i * models.size + j) }
+    }
+  }
+}
+
+test "so do those of up to four items, whichever must stay" {
+  set_time_limit(120s)
+  for size in 1..=4 {
+    (models, items) = (all_models(size), List.filled_by(size, item => Int(item)))
+    for i, first in models {
+      for j, second in models {
+        for bits in 1..(1 << size) {
+          check_all(first, second, items.filter(item => (bits >> item) % 2 == 1), i + j + bits)
+        }
+      }
     }
   }
 }
 
 test "the plans between larger groupings follow the rules" (rows: Rows, seed: u16) {
-  check_all(rows.map(row => Int(row.first)), rows.map(row => Int(row.second)), seed)
+  (first, second) = (rows.map(row => Int(row.first)), rows.map(row => Int(row.second)))
+  check_all(first, second, [], seed)
+
+  // Most long lists are refused, so this one only keeps the items that could stay.
+  var must_stay = List<Int>()
+  for item, row in rows {
+    if row.third < 2 and check_all(first, second, must_stay + [item], seed) { must_stay.push(item) }
+  }
 }
 
-fn check_all(first: Model, second: Model, seed: Int) {
+// Returns whether there's a plan.
+fn check_all(first: Model, second: Model, must_stay: [Int], seed: Int) -> ignorable Bool {
   (a, b) = (real(first, seed), real(second, seed + 1))
-  plan = a.plan_to(b)
+  fewest = fewest_moves_keeping(first, second, must_stay)
+  plan = a.plan_to(b, must_stay) catch CantStay(reason) {
+    expect fewest is none
+    (x, y, together) = match reason {
+      :parted(x, y) => (x, y, (true, false))
+      :joined(x, y) => (x, y, (false, true))
+      :unknown(_) => panic("every listed item is in the groupings")
+    }
+
+    expect must_stay.has(x) and must_stay.has(y)
+    expect (first[x] == first[y], second[x] == second[y]) == together
+    return false
+  }
+
   check_lists(plan, a, b)
-  expect plan.moves().size == fewest_moves(first, second)
-  expect plan.moves() == a.plan_to(b).moves()
+  expect plan.moves().size == fewest
+  expect not plan.moves().any(move => must_stay.has(move.item))
+  expect plan.moves() == a.plan_to(b, must_stay.reversed() + must_stay).moves()
+  true
 }
 
 // The groups that carry on decide all the rest of a plan.
