@@ -77,6 +77,17 @@ pub fn Plan.moves(self) -> List<Move<T>> {
   })
 }
 
+// The grouping as it stands once just these items have moved, in the first grouping's order. A
+// listed item that has no move, or that the groupings don't have, is ignored.
+pub fn Plan.stage(self, moved: [T]) -> Grouping<T> {
+  var place_at = copy @first.numbering.group_at
+  for item in moved {
+    if @first.members.position(item) is some(at) { place_at[at] = @places.ends_in[at] }
+  }
+
+  Grouping { members: @first.members, numbering: Numbering.of(place_at) }
+}
+
 // Prints a line for each move, such as "Cy moves from Ann's group to Di's group".
 Plan<T: Shown> is Shown {
   fn text(self) -> Text {

@@ -111,3 +111,23 @@ test "an unknown item that must stay is refused before a pair, and after differe
   expect letters("ab").plan_to(letters("a"), ["z"]) fails :only_in_first("b")
   expect "{CantStay.unknown(9)}" == "9 must stay, but isn't in the groupings"
 }
+
+test "a stage has just the listed items moved" {
+  second = letters("abcfg de")
+  stage = letters("abcde fg").plan_to(second).stage(["a"])
+  expect stage.groups() == letters("afg bcde").groups() and stage.fewest_moves(second) == 2
+}
+
+test "a new group starts with its first item, and a closing one lasts until its last leaves" {
+  (first, second) = (letters("abcde fg"), letters("abcfg de"))
+  (moved, expected) = each(
+    ("", "abcde fg"),
+    ("d", "abce d fg"),
+    ("edf", "abcf de g"),
+    ("fgbz", "abcdefg"),
+    ("abcdefg", "abcfg de"),
+  )
+
+  stage = first.plan_to(second, ["a"]).stage(letters(moved).items())
+  expect stage.groups() == letters(expected).groups() and stage.items() == first.items()
+}

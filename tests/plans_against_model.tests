@@ -55,6 +55,7 @@ fn check_all(first: Model, second: Model, must_stay: [Int], seed: Int) -> ignora
   }
 
   check_lists(plan, a, b)
+  check_stages(plan, a, b)
   expect plan.moves().size == fewest
   expect not plan.moves().any(move => must_stay.has(move.item))
   expect plan.moves() == a.plan_to(b, must_stay.reversed() + must_stay).moves()
@@ -81,6 +82,26 @@ fn check_lists(plan: Plan<Int>, a: Grouping<Int>, b: Grouping<Int>) {
   reached = Set.of(moves.map(move => move.2)).keys()
   expect plan.new_groups() == reached.filter(group => not pairs.any(pair => pair.1 == group))
   expect pairs.size + plan.new_groups().size == b.group_count()
+}
+
+// Carries out the moves one at a time, in another order than the plan's.
+fn check_stages(plan: Plan<Int>, a: Grouping<Int>, b: Grouping<Int>) {
+  var group_of = Map.of(a.items(), item => (item, index_in(a, item)))
+  var moved: List<Int> = [-1]
+  expect plan.stage(moved).groups() == a.groups()
+  for item in b.items() {
+    moved.push(item)
+    if plan.moves().first_where(move => move.item == item) is some(move) {
+      carried = plan.carried_on().first_where(group => group.second == move.to)?.first
+      group_of[item] = carried else a.group_count() + move.to
+    }
+
+    stage = plan.stage(moved + [item])
+    expect stage.groups() == Grouping.by_key(a.items(), other => group_of[other]).groups()
+    expect stage.items() == a.items()
+  }
+
+  expect plan.stage(plan.moves().map(move => move.item)) == b
 }
 
 fn index_in(grouping: Grouping<Int>, item: Int) -> Size {
