@@ -2,7 +2,7 @@
 
 pub module
 
-part changes, distances, plans, proofs/listings, proofs/nesting, proofs/pairs
+part changes, distances, names, plans, proofs/listings, proofs/nesting, proofs/pairs
 
 import math
 import ./matching

@@ -2,7 +2,7 @@
 import groupings { CantStay, CarriedOn, Grouping, Move, Plan }
 
 // Each letter is an item, and spaces part the groups.
-fn letters(groups: Str) -> Grouping<Text> {
+pub fn letters(groups: Str) -> Grouping<Text> {
   lists = groups.words().map(group => group.char_list().map(letter => "{letter}"))
   Grouping.of(lists) catch _ { panic("an example has each letter once") }
 }

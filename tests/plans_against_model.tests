@@ -1,5 +1,5 @@
 // Checks plans against the model, and against the rules that they have to follow.
-import groupings { CantStay, Grouping, Plan }
+import groupings { CantStay, Grouping, Plan, TooFewNames, WrongRows }
 import ./model { Model, Rows, all_models, fewest_moves_keeping, real }
 
 test "the plans between every two groupings of up to five items follow the rules" {
@@ -37,6 +37,39 @@ test "the plans between larger groupings follow the rules" (rows: Rows, seed: u1
   }
 }
 
+test "rows are refused exactly when they don't describe the first grouping" {
+  set_time_limit(120s)
+  first = all_models(3)[each(0..5)]
+  plan = real(first, 1).plan_to(real(first, 2))
+
+  // Every list of up to four rows, from three names, the three items and a stranger.
+  var lists: List<List<(Int, Int)>> = [[]]
+  for _ in 0..=4 {
+    for rows in lists { check_rows(plan, first, rows) }
+    lists = lists.flat_map(rows => List.filled_by(12, n => rows + [(n / 3, n % 3)]))
+  }
+}
+
+fn check_rows(plan: Plan<Int>, first: Model, rows: [(Int, Int)]) {
+  names = plan.names(rows) catch WrongRows(reason) {
+    names_of = List.filled_by(
+      first.size + 1,
+      item => Set.of(rows.filter(row => row.0 == item).map(row => row.1)),
+    )
+    expect match reason {
+      :unknown(item) => item == first.size and names_of[item].size > 0
+      :missing(item) => item < first.size and names_of[item].size == 0
+      :two_names(item) => names_of[item].size > 1
+      :parted(x, y) => first[x] == first[y] and names_of[x] != names_of[y]
+      :joined(x, y) => first[x] != first[y] and names_of[x].has_any(names_of[y])
+    }
+
+    return
+  }
+
+  expect Grouping.of_labels(rows) == plan.first and Set.of(names.rows) == Set.of(rows)
+}
+
 // Returns whether there's a plan.
 fn check_all(first: Model, second: Model, must_stay: [Int], seed: Int) -> ignorable Bool {
   (a, b) = (real(first, seed), real(second, seed + 1))
@@ -56,6 +89,7 @@ fn check_all(first: Model, second: Model, must_stay: [Int], seed: Int) -> ignora
 
   check_lists(plan, a, b)
   check_stages(plan, a, b)
+  check_names(plan, a, b, first)
   expect plan.moves().size == fewest
   expect not plan.moves().any(move => must_stay.has(move.item))
   expect plan.moves() == a.plan_to(b, must_stay.reversed() + must_stay).moves()
@@ -102,6 +136,34 @@ fn check_stages(plan: Plan<Int>, a: Grouping<Int>, b: Grouping<Int>) {
   }
 
   expect plan.stage(plan.moves().map(move => move.item)) == b
+}
+
+fn check_names(plan: Plan<Int>, a: Grouping<Int>, b: Grouping<Int>, first: Model) {
+  rows = b.items().map(item => (item, first[item]))
+  spare_names = [3, 9, 0, 9, 7, 1, 3, 8, 6, 11, 10]
+
+  var name_of = Map<Size, Int>(), used = Set.of(first)
+  for group in plan.carried_on() { name_of[group.second] = first[a.groups()[group.first][0]] }
+  for group in plan.new_groups() {
+    name = spare_names.first_where(name => not used.has(name)) else panic("there are enough")
+    name_of[group] = name
+    used.add(name)
+  }
+
+  names = plan.names(rows + rows, spare_names)
+  expect names.rows == a.items().map(item => (item, name_of[index_in(b, item)]))
+  expect names.moves.map(move => (move.item, move.from, move.to))
+    == plan.moves().map(move => (move.item, first[move.item], name_of[move.to]))
+
+  expect Grouping.of_labels(names.rows) == b
+  expect names.rows.filter(((item, name)) => name != first[item]).map(row => row.0)
+    == plan.moves().map(move => move.item)
+
+  // Only one of these can be used.
+  missing = plan.new_groups().size - 1
+  if missing > 0 {
+    expect plan.names(rows, [9, 9] + first) fails TooFewNames { missing }
+  }
 }
 
 fn index_in(grouping: Grouping<Int>, item: Int) -> Size {
