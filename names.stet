@@ -46,8 +46,12 @@ pub fn Plan.names<T: Key + Copy + Owned, Name: Key + Copy>(
   spare_names: [Name] = [],
 ) -> Names<T, Name> fails WrongRows<T> | TooFewNames {
   // A place's name is at its position here, since the first grouping's groups come first.
-  var names = Set.of(@first.group_names(rows))
-  names.extend(spare_names)
+  var names = @first.group_names(rows)
+  for name in spare_names {
+    if names.size == @places.count() { break }
+    names.add(name)
+  }
+
   if names.size < @places.count() { fail TooFewNames { missing: @places.count() - names.size } }
 
   Names {
@@ -62,11 +66,11 @@ pub fn Plan.names<T: Key + Copy + Owned, Name: Key + Copy>(
   }
 }
 
-// Returns each group's name, if the rows describe this grouping.
+// Returns the groups' names in order, if the rows describe this grouping.
 fn Grouping.group_names<T: Key + Copy + Owned, Name: Key + Copy>(
   self,
   rows: [(T, Name)],
-) -> List<Name> fails WrongRows<T> {
+) -> Set<Name> fails WrongRows<T> {
   var row_at: List<Size?> = List.filled(@size(), none)
   for row, (item, name) in rows {
     at = @members.position(item) else fail :unknown(item)
@@ -74,20 +78,19 @@ fn Grouping.group_names<T: Key + Copy + Owned, Name: Key + Copy>(
     row_at[at] = row
   }
 
-  var labels = List<Name>()
-  for at, found in row_at {
-    row = found else fail :missing(@members.key_at(at))
-    labels.push(rows[row].1)
+  // Each group is named by its first item, and the rest have to agree.
+  var names = Set<Name>()
+  for at, group in @numbering.group_at {
+    row = row_at[at] else fail :missing(@members.key_at(at))
+    name = rows[row].1
+    if group < names.size {
+      if names.key_at(group) != name { fail :parted(@first_item_of(group), @members.key_at(at)) }
+    } else if not names.add(name) and names.position(name) is some(earlier) {
+      fail :joined(@first_item_of(earlier), @members.key_at(at))
+    }
   }
 
-  named = Numbering.of(labels)
-  if @numbering.pair_split_by(named) is some((i, j)) {
-    fail :parted(@members.key_at(i), @members.key_at(j))
-  }
-
-  if named.pair_split_by(@numbering) is some((i, j)) {
-    fail :joined(@members.key_at(i), @members.key_at(j))
-  }
-
-  @numbering.firsts.map(at => labels[at])
+  names
 }
+
+fn Grouping.first_item_of(self, group: Size) -> T { @members.key_at(@numbering.firsts[group]) }
