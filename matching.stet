@@ -10,6 +10,8 @@ import ./pairing { Pairing }
 // They include those that are pinned, which the numberings have to agree on.
 pub fn most_staying(first: Numbering, second: Numbering, pinned: [Size]) -> List<Bool> {
   require first.size() == second.size()
+  proved require every at in pinned { at < first.size() }
+  proved require agree_on(first, second, pinned)
   claim can_stay(first, second, result) and has_marked(result, pinned)
   claim every marks: List<Bool> {
     if can_stay(first, second, marks) and has_marked(marks, pinned) {
@@ -47,6 +49,37 @@ pub fn most_staying(first: Numbering, second: Numbering, pinned: [Size]) -> List
       marks.count(mark => mark) <= row_prices.sum() + column_prices.sum()
     }
   } by {
+    prove every at, mark in marks {
+      if mark {
+        row_pins[first.group_at[at]] == column_pins[second.group_at[at]]
+      }
+    }
+
+    prove every at, mark in marks {
+      if mark {
+        any overlap in overlaps {
+          overlap.first == first.group_at[at] and overlap.second == second.group_at[at]
+        }
+      }
+    }
+
+    prove every overlap in overlaps {
+      overlap.size == shared_before(first, second, overlap.first, overlap.second, marks.size)
+    }
+
+    prove every at in 0..marks.size {
+      (row, column) = (first.group_at[at], second.group_at[at])
+      row < row_prices.size and column < column_prices.size
+    }
+
+    prove every at in 0..marks.size {
+      (row, column) = (first.group_at[at], second.group_at[at])
+      if marks[at] {
+        shared_before(first, second, row, column, marks.size)
+          <= row_prices[row] + column_prices[column]
+      }
+    }
+
     prices_are_a_limit(first, second, marks, row_prices, column_prices, marks.size)
   }
 
@@ -57,6 +90,12 @@ pub fn most_staying(first: Numbering, second: Numbering, pinned: [Size]) -> List
 // are any.
 pub fn disputed_pins(first: Numbering, second: Numbering, pinned: [Size]) -> (Size, Size)? {
   require first.size() == second.size()
+  proved require every at in pinned { at < first.size() }
+  claim if result is some((i, j)) {
+    pinned.has(i) and pinned.has(j) and first.together(i, j) != second.together(i, j)
+  }
+
+  claim if result is none { agree_on(first, second, pinned) }
 
   (row_pins, column_pins) = (first.first_among(pinned), second.first_among(pinned))
   for at in pinned {
@@ -70,6 +109,15 @@ pub fn disputed_pins(first: Numbering, second: Numbering, pinned: [Size]) -> (Si
   }
 
   none
+}
+
+pub spec fn agree_on(first: Numbering, second: Numbering, positions: [Size]) -> Bool {
+  every i in positions {
+    every j in positions {
+      (first.group_at.get(i) == first.group_at.get(j))
+        == (second.group_at.get(i) == second.group_at.get(j))
+    }
+  }
 }
 
 pub spec fn has_marked(marks: [Bool], positions: [Size]) -> Bool {

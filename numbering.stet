@@ -89,8 +89,18 @@ pub fn Numbering.pair_split_by(self, other: Numbering) -> (Size, Size)? {
 
 // For each group, the first position in the list that's in it, if any is.
 pub fn Numbering.first_among(self, positions: [Size]) -> List<Size?> {
+  proved require every at in positions { at < @size() }
+  claim result.size == @group_count()
+  claim every group, found in result {
+    found == positions.first_where(at => @group_at[at] == group)
+  }
+
   var found: List<Size?> = List.filled(@group_count(), none)
-  for at in positions {
+  for done, at in positions {
+    invariant found.size == @group_count() and every group, first in found {
+      first == positions[..done].first_where(earlier => @group_at[earlier] == group)
+    }
+
     if found[@group_at[at]] is none { found[@group_at[at]] = at }
   }
 

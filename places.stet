@@ -1,5 +1,6 @@
 // Turns the positions that stay into the place where each position ends up.
 
+import ./matching
 import ./numbering { Numbering }
 
 // A place is a group that exists at some point on the way from one numbering to another. The
@@ -13,9 +14,33 @@ pub type Places {
 }
 
 pub fn Places.of(first: Numbering, second: Numbering, stays: [Bool]) -> Places {
+  proved require matching.can_stay(first, second, stays)
+  claim result.start_from(first)
+  claim every i in 0..stays.size {
+    every j in 0..stays.size {
+      (result.ends_in[i] == result.ends_in[j]) == second.together(i, j)
+    }
+  }
+
+  claim every at, is_staying in stays {
+    if is_staying { result.ends_in[at] == first.group_at[at] }
+  }
+
   var anchors = copy first.firsts
   var carried_from: List<Size?> = List.filled(second.group_count(), none)
   for at, is_staying in stays {
+    invariant anchors.size == first.group_count() and carried_from.size == second.group_count()
+    invariant every row, anchor in anchors { anchor < stays.size and first.group_at[anchor] == row }
+    invariant every column, carried in carried_from {
+      if carried is some(row) {
+        row < anchors.size and stays[anchors[row]] and second.group_at[anchors[row]] == column
+      }
+    }
+
+    invariant every i in 0..at {
+      if stays[i] { carried_from[second.group_at[i]] == first.group_at[i] }
+    }
+
     (row, column) = (first.group_at[at], second.group_at[at])
     if is_staying and carried_from[column] is none {
       carried_from[column] = row
@@ -24,7 +49,21 @@ pub fn Places.of(first: Numbering, second: Numbering, stays: [Bool]) -> Places {
   }
 
   var place_of = List<Size>()
+  spec first_anchors = anchors
   for column, carried in carried_from {
+    invariant place_of.size == column and anchors.size >= first_anchors.size
+    invariant every row, anchor in first_anchors { anchors[row] == anchor }
+    invariant every anchor in anchors { anchor < stays.size }
+    invariant every earlier, place in place_of {
+      place < anchors.size
+        and second.group_at[anchors[place]] == earlier
+        and (carried_from[earlier] is none or carried_from[earlier] == place)
+    }
+
+    invariant every place in first_anchors.size..anchors.size {
+      place_of.get(second.group_at[anchors[place]]) == place
+    }
+
     place_of.push(carried else anchors.size)
     if carried is none { anchors.push(second.firsts[column]) }
   }
@@ -39,4 +78,15 @@ pub fn Places.lasts(self, place: Size) -> Bool {
   require place < @count()
 
   @ends_in[@anchors[place]] == place
+}
+
+// Whether the first places are this numbering's groups, and each anchor stands for its place.
+pub spec fn Places.start_from(self, first: Numbering) -> Bool {
+  @ends_in.size == first.size()
+    and @anchors.size >= first.group_count()
+    and every place, at in @anchors {
+      at < first.size()
+        and place == if place < first.group_count() { first.group_at[at] } else { @ends_in[at] }
+    }
+    and every place in @ends_in { place < @anchors.size and @ends_in[@anchors[place]] == place }
 }

@@ -44,6 +44,35 @@ pub fn agreement_changes_nothing(a: Customers, b: Customers) -> Bool {
   a.common_refinement(b) == a and a.common_coarsening(b) == a and a.subdivides(b) is :yes
 }
 
+pub fn a_whole_plan_gives_the_second_grouping(
+  a: Customers,
+  b: Customers,
+  must_stay: [Text],
+) -> Bool {
+  claim if a.has_same_items(b)
+      and a.agrees_on(b, must_stay)
+      and every item in must_stay { a.has(item) } {
+    succeeds
+  }
+
+  claim if succeeds { result }
+
+  plan = a.plan_to(b, must_stay)
+  moving = plan.moves().map(move => move.item)
+  prove every item: Text { moving.has(item) == (a.has(item) and not plan.stays(item)) }
+  plan.stage([]) == a and plan.stage(moving) == b and not must_stay.any(item => moving.has(item))
+}
+
+pub fn a_free_plan_has_the_fewest_moves(a: Customers, b: Customers) -> Bool {
+  claim if a.has_same_items(b) { succeeds and result }
+
+  plan = a.plan_to(b)
+  spec kept = a.items().filter(item => plan.stays(item))
+  prove a.agrees_on(b, kept)
+  prove a.count_outside(kept) == plan.move_count()
+  plan.moves().size == a.fewest_moves(b)
+}
+
 pub data NoKey {}
 
 // A function that takes a closure is only proved for the closures that it's given. This key reads

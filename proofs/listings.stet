@@ -37,3 +37,18 @@ proof fn each_pair_is_listed_once<T: Exact, U: Exact>(firsts: [T], seconds: [U])
         + seconds.map(second => (last, second))
   }
 }
+
+// Picking the items that move by their positions is the same as looking each one up.
+proof fn lists_the_moves<T: Key + Copy + Owned>(plan: Plan<T>, positions: [Size], end: Int) {
+  require positions.size == plan.first.size(), every i, at in positions { at == i }
+  require 0 <= end <= positions.size
+
+  spec items = plan.first.items()
+  spec picked = positions[..end].filter(
+    at => plan.places.ends_in.get(at) != plan.first.numbering.group_at.get(at)
+  )
+  spec moving = items[..end].filter(item => not plan.stays(item))
+  claim picked.size == moving.size and every i, at in picked { items.get(at) == moving[i] }
+
+  if end > 0 { lists_the_moves(plan, positions, end - 1) }
+}
