@@ -2,7 +2,7 @@
 
 pub module
 
-part changes, distances, names, plans, proofs/listings, proofs/nesting, proofs/pairs
+part changes, distances, names, plans, proofs/listings, proofs/nesting, proofs/pairs, proofs/spares
 
 import math
 import ./matching

@@ -45,9 +45,53 @@ pub fn Plan.names<T: Key + Copy + Owned, Name: Key + Copy>(
   rows: [(T, Name)],
   spare_names: [Name] = [],
 ) -> Names<T, Name> fails WrongRows<T> | TooFewNames {
+  claim if fails WrongRows(reason) { @first.is_contradicted_by(rows, reason) }
+  claim fails WrongRows(_) == not @first.is_described_by(rows)
+
+  spec usable = count_usable(spare_names, rows, spare_names.size)
+  claim if succeeds { usable >= @new_groups().size }
+  claim if fails TooFewNames { missing } { missing > 0 and missing == @new_groups().size - usable }
+
+  claim if succeeds { result.rows.map(row => row.0) == @first.items() }
+  claim if succeeds {
+    every a in result.rows {
+      every b in result.rows { (a.1 == b.1) == @second.together(a.0, b.0) }
+    }
+  }
+
+  // An item's name changes exactly when it moves.
+  claim if succeeds {
+    every before in rows {
+      every after in result.rows {
+        if before.0 == after.0 { (before.1 == after.1) == @stays(after.0) }
+      }
+    }
+  }
+
+  claim if succeeds {
+    result.moves.map(move => move.item) == @moves().map(move => move.item)
+  }
+
+  claim if succeeds {
+    every move in result.moves {
+      rows.has((move.item, move.from)) and result.rows.has((move.item, move.to))
+    }
+  }
+
   // A place's name is at its position here, since the first grouping's groups come first.
   var names = @first.group_names(rows)
-  for name in spare_names {
+  spec old_names = names
+  prove every name: Name { old_names.has(name) == rows.any(row => row.1 == name) }
+  for done, name in spare_names {
+    invariant names.size >= old_names.size
+      and every at in 0..old_names.size { names.key_at(at) == old_names.key_at(at) }
+    invariant every other: Name {
+      names.has(other) == (old_names.has(other) or spare_names[..done].has(other))
+    }
+
+    invariant names.size == old_names.size + count_usable(spare_names, rows, done)
+
+    proof usable_names_only_grow(spare_names, rows, done, spare_names.size)
     if names.size == @places.count() { break }
     names.add(name)
   }
@@ -71,8 +115,28 @@ fn Grouping.group_names<T: Key + Copy + Owned, Name: Key + Copy>(
   self,
   rows: [(T, Name)],
 ) -> Set<Name> fails WrongRows<T> {
+  claim if fails reason { @is_contradicted_by(rows, reason) }
+  claim succeeds == @is_described_by(rows)
+  claim if succeeds {
+    result.size == @group_count() and every row in rows {
+      @group_index(row.0) is some(group) and result.key_at(group) == row.1
+    }
+  }
+
+  claim if succeeds {
+    every name: Name { result.has(name) == rows.any(row => row.1 == name) }
+  }
+
   var row_at: List<Size?> = List.filled(@size(), none)
   for row, (item, name) in rows {
+    invariant row_at.size == @size() and every at, found in row_at {
+      if found is some(i) { i < row and rows[i].0 == @members.key_at(at) }
+    }
+
+    invariant every i in 0..row {
+      @members.position(rows[i].0) is some(at) and row_at[at] is some(j) and rows[j].1 == rows[i].1
+    }
+
     at = @members.position(item) else fail :unknown(item)
     if row_at[at] is some(earlier) and rows[earlier].1 != name { fail :two_names(item) }
     row_at[at] = row
@@ -81,6 +145,14 @@ fn Grouping.group_names<T: Key + Copy + Owned, Name: Key + Copy>(
   // Each group is named by its first item, and the rest have to agree.
   var names = Set<Name>()
   for at, group in @numbering.group_at {
+    invariant names.size <= @group_count()
+      and every number, first in @numbering.firsts { (number < names.size) == (first < at) }
+    invariant every i in 0..at {
+      row_at[i] is some(row)
+        and @numbering.group_at[i] < names.size
+        and names.key_at(@numbering.group_at[i]) == rows[row].1
+    }
+
     row = row_at[at] else fail :missing(@members.key_at(at))
     name = rows[row].1
     if group < names.size {
@@ -94,3 +166,56 @@ fn Grouping.group_names<T: Key + Copy + Owned, Name: Key + Copy>(
 }
 
 fn Grouping.first_item_of(self, group: Size) -> T { @members.key_at(@numbering.firsts[group]) }
+
+// Whether the rows have just this grouping's items, with the same name exactly when together.
+pub spec fn Grouping.is_described_by<T: Key + Copy + Owned, Name: Key + Copy>(
+  self,
+  rows: [(T, Name)],
+) -> Bool {
+  has_same_items = every item: T { @has(item) == rows.any(row => row.0 == item) }
+  has_same_items and every a in rows {
+    every b in rows { @together(a.0, b.0) == (a.1 == b.1) }
+  }
+}
+
+// Whether the reason really shows that the rows don't describe this grouping.
+pub spec fn Grouping.is_contradicted_by<T: Key + Copy + Owned, Name: Key + Copy>(
+  self,
+  rows: [(T, Name)],
+  reason: WrongRows<T>,
+) -> Bool {
+  match reason {
+    :unknown(item) => not @has(item) and rows.any(row => row.0 == item)
+    :missing(item) => @has(item) and not rows.any(row => row.0 == item)
+    :two_names(item) => are_named(rows, item, item, false)
+    :parted(a, b) => @together(a, b) and are_named(rows, a, b, false)
+    :joined(a, b) => @has(a) and @has(b) and not @together(a, b) and are_named(rows, a, b, true)
+  }
+}
+
+// Whether there's a row for each of these items, with names that are alike or not as asked.
+pub spec fn are_named<T: Key + Copy + Owned, Name: Key + Copy>(
+  rows: [(T, Name)],
+  a: T,
+  b: T,
+  alike: Bool,
+) -> Bool {
+  any first in rows {
+    any second in rows {
+      first.0 == a and second.0 == b and (first.1 == second.1) == alike
+    }
+  }
+}
+
+// How many different names there are among the first `end` spare ones that no row uses.
+pub spec fn count_usable<T: Key + Copy + Owned, Name: Key + Copy>(
+  spare_names: [Name],
+  rows: [(T, Name)],
+  end: Int,
+) -> Int {
+  claim result >= 0
+
+  name = spare_names.get(end - 1) else return 0
+  is_usable = not spare_names[..end - 1].has(name) and not rows.any(row => row.1 == name)
+  count_usable(spare_names, rows, end - 1) + Int(is_usable)
+}

@@ -1,6 +1,6 @@
 // Laws about several calls, or about a caller's closure. Each is a function that makes the calls.
 // This file is only here for its proofs, and the package's users can't import it.
-import ./groupings { Grouping }
+import ./groupings { Grouping, Plan }
 
 // Generic code is proved for the types that it's given.
 type Customers = Grouping<Text>
@@ -71,6 +71,17 @@ pub fn a_free_plan_has_the_fewest_moves(a: Customers, b: Customers) -> Bool {
   prove a.agrees_on(b, kept)
   prove a.count_outside(kept) == plan.move_count()
   plan.moves().size == a.fewest_moves(b)
+}
+
+// So one plan's names can be the rows for the next.
+pub fn names_describe_the_second_grouping(
+  plan: Plan<Text>,
+  rows: [(Text, Text)],
+  spare_names: [Text],
+) -> List<(Text, Text)> {
+  claim if succeeds { plan.second.is_described_by(result) }
+
+  plan.names(rows, spare_names).rows
 }
 
 pub data NoKey {}
