@@ -45,11 +45,48 @@ The calls below need two groupings of the same items. Otherwise they fail with `
 | `a.disputed_pairs(b)` | How many pairs are together in one and apart in the other. |
 | `a.pair_counts(b)` | How many pairs are together in both, in only the first, in only the second, and in neither. |
 | `a.fewest_moves(b)` | The fewest items that have to change group to turn one into the other. |
+| `a.plan_to(b)`, `a.plan_to(b, must_stay)` | A plan that says who moves where (see below). |
 | `a.variation_of_information(b)` | A distance in bits, from 0 to log2 of the number of items. |
 
-Lookups take constant time. The rest take time roughly in proportion to the items (for a product, the result's), which was 0.1 to 2 seconds for a million. The exception is `fewest_moves`, which has to search. On a million items it took under half a second when the groupings mostly agreed, and up to 3 seconds on long chains of overlapping groups and on unrelated random groupings.
+Lookups take constant time. The rest take time roughly in proportion to the items (for a product, the result's), which was 0.1 to 2 seconds for a million. The exceptions are `fewest_moves` and `plan_to`, which have to search. On a million items they took under half a second when the groupings mostly agreed, and up to 3 seconds on long chains of overlapping groups and on unrelated random groupings.
 
 **A product can take a lot of memory.** It's built in full, at about 200 bytes a pair with short texts. So 2,000 by 2,000 items take about 800 MB, and 20,000 by 20,000 would need about 80 GB. Memory runs out long before a product is refused with `ProductTooLarge`, at 2^32 pairs, so check `a.size() * b.size()` first.
+
+## Plans
+A plan turns one grouping into another in the fewest moves that leave the listed items in place.
+
+```stet
+import team/groupings { Grouping }
+
+fn main() {
+  rows: List<(Text, Text)> = [("Ann", "north"), ("Bo", "north"), ("Cy", "north"), ("Di", "south")]
+  sales = Grouping<Text>.of_labels(rows)
+  support = Grouping<Text>.of([["Ann"], ["Bo"], ["Cy", "Di"]])
+  plan = sales.plan_to(support, must_stay: ["Bo"])
+
+  // Ann moves from Bo's group to Ann's new group
+  // Cy moves from Bo's group to Di's group
+  Console.print("{plan}")
+  Console.print("{plan.stage(["Cy"])}")  // [["Ann", "Bo"], ["Cy", "Di"]]
+
+  // Ann moves from north to east
+  // Cy moves from north to south
+  for move in plan.names(rows, spare_names: ["east"]).moves { Console.print("{move}") }
+}
+```
+
+`plan_to` fails with `CantStay` if a listed item is `:unknown`, or if two can't both stay because the second grouping has them `:parted` or `:joined`.
+
+| Call | What it gives |
+|-|-|
+| `plan.first`, `plan.second` | The two groupings. The next three rows refer to a group by its index in their `groups()`. |
+| `plan.carried_on()` | Each group of the `first` that some item stays in, with the group of the `second` that it carries on as. |
+| `plan.closed_groups()`, `plan.new_groups()` | The other groups of the first, and the other groups of the second. |
+| `plan.moves()` | Each `item` that moves, `from` a group of the first `to` a group of the second. |
+| `plan.stage(items)` | The grouping once just those items have moved. |
+| `plan.names(rows, spare_names)` | Every item's name afterwards, as `rows`, and the `moves` with their old and new names. It fails with `WrongRows` if the rows don't describe the first grouping, and otherwise with `TooFewNames` if the new groups need more spare names. |
+
+On a million customers, a plan took about as long as `fewest_moves`, and up to 0.4 seconds more when nearly all of them were listed. A stage took about as long as building a grouping, and the names one to three times as long, which was under half a second.
 
 ## What's proved
 - `of` and `of_labels` keep exactly the items given, together exactly as given, and only refuse an item that's in two groups. `groups()` lists each item once, and no empty group.
@@ -61,20 +98,28 @@ Lookups take constant time. The rest take time roughly in proportion to the item
 - `disputed_pairs` and `pair_counts` equal what you'd get by looking at every pair.
 - The count from `fewest_moves` is checked on every call, and one that passes is proved right: with that many items left out, the groupings can agree on all the rest, and with fewer they can't. The search itself isn't proved, so a bug in it would panic or hang, and never give a wrong count.
 - `changes_to` reports each group of either grouping whole and exactly once. Each change has the same items before and after, and no part of it could be settled alone. It's unchanged if no items were parted or joined, split if some were only parted, merged if some were only joined, and tangled if both happened.
-- All eight calls that need the same items fail exactly when the items differ. The item that's named is really in just the grouping that it's said to be in.
+- A plan comes from that same search and check, which also checks that no listed item moves. One that passes is proved right: carrying out all its moves gives the second grouping, no listed item moves, and no such plan is shorter. With none listed, it has as many moves as `fewest_moves` counts.
+- A plan lists each item that doesn't stay once, in the first grouping's order, with its two groups. The groups that carry on are those that some item stays in, paired one to one, and the rest are listed once each as closed or new.
+- Between groupings of the same items, a plan is only refused for a listed item that they don't have or, if there's none, for two listed items that are together in one and apart in the other.
+- A stage has the first grouping's items in its order. Two that weren't listed are together as in the first, and two that were are together as in the second. A listed one is with one that wasn't exactly when the second's group for it is what the other's group carries on as.
+- After `names`, two items have the same name exactly when the second grouping has them together, and an item's name changes exactly when it moves. The named moves are the plan's, each with its item's old and new name.
+- `names` refuses rows exactly when they don't describe the first grouping, with an item or a pair that shows it. Otherwise it only refuses if there are too few usable spare names, and says exactly how many more are needed.
+- All nine calls that need the same items fail with `DifferentItems` exactly when the items differ. The item that's named is really in just the grouping that it's said to be in.
 - `singletons`, `one_group`, `restricted_to` and `product` have the items and pairs described above. A product is only refused if it's over the limit, and the refusal has both groupings' sizes.
 - Items are listed in the order in which they were first given, and groups in that of their first items. A refinement, a coarsening and a restriction keep the first grouping's order. A product lists its pairs by the first grouping's order, and then by the second's.
 
 ### Where the proofs stop
-- The code is generic, and each proof is checked for Text or Int items.
+- The code is generic, and each proof is checked for Text or Int items and names.
 - `by_key` is proved for a key that reads any table from Text to Int, which may lack some items. A key that gives a new answer each time only has an example test.
 - The proofs are about calls that return. Indexes and sums that aren't proved safe are checked at run time.
 - They assume the claims of std and of the graph library's union-find.
 
 ## What's only tested
 - **That `fewest_moves` always finds an answer, and how soon.** It's compared with a search of every pairing (up to 12 groups a side, with overlaps of up to 2,000 items), with an assignment solver (up to 80 groups a side), and with known answers on a million items.
+- **That `plan_to` always finds an answer, and how soon.** Its length is compared with the model's on every two groupings of up to five items, with every list of items that must stay for up to four, and on generated ones of up to 24.
+- **Which spare name a new group takes, the order of a plan's groups, that a tie is always settled alike, and `==` on plans.** The first three are checked on those same plans, and the last has example tests.
 - **The value of `variation_of_information`.** The overlaps between groups that it starts from are proved exact, and its floating-point arithmetic is compared with the model's, and with the entropies of uneven overlaps of up to 70,000 items.
 - **The order of what `changes_to` lists,** which is compared with the model's.
 - **The printed text, and that a product's limit is 2^32 - 1 items,** which have example tests.
 
-The model is a slow, plain version in tests/. The comparisons and distances are checked against it on every two groupings of up to five items and on generated ones of up to 24, and the order of listings on generated ones. test/large.stet runs the main operations on a million items, and test/shapes.stet limits the times of all but the product on six shapes of that size.
+The model is a slow, plain version in tests/. The comparisons and distances are checked against it on every two groupings of up to five items and on generated ones of up to 24, and the order of listings on generated ones. test/large.stet runs the main operations on a million items, and test/shapes.stet limits the times of all but the product and plans on six shapes of that size. test/plans.stet does both for plans, stages and names, on four shapes.

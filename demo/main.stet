@@ -2,7 +2,7 @@
 import groupings { Grouping }
 
 fn main() {
-  all_sales = Grouping<Text>.of_labels([
+  sales_rows: List<(Text, Text)> = [
     ("Ann", "north"),
     ("Bo", "north"),
     ("Cy", "north"),
@@ -13,8 +13,9 @@ fn main() {
     ("Hal", "abroad"),
     ("Ivy", "online"),
     ("Jo", "online"),
-  ])
+  ]
 
+  all_sales = Grouping<Text>.of_labels(sales_rows)
   support =
     Grouping<Text>.of([["Ivy"], ["Hal", "Gus"], ["Flo"], ["Ed", "Di"], ["Cy"], ["Bo", "Ann"]])
 
@@ -31,4 +32,12 @@ fn main() {
   Console.print("Disputed pairs: {sales.disputed_pairs(support)}")
   Console.print("Customers to move: {sales.fewest_moves(support)}")
   for change in sales.changes_to(support) { Console.print("{change}") }
+
+  // Sales adopts support's groups, without moving three key accounts, and keeps its own names.
+  plan = sales.plan_to(support, must_stay: ["Cy", "Di", "Gus"])
+  Console.print("{plan}")
+  Console.print("Once Ann and Ed have moved: {plan.stage(["Ann", "Ed"])}")
+
+  rows = sales_rows.filter(((customer, _)) => sales.has(customer))
+  for move in plan.names(rows, spare_names: ["central", "coast"]).moves { Console.print("{move}") }
 }
