@@ -29,7 +29,7 @@ None.
 - In a plan, a group of the first carries on as one group of the second, and no two as the same one. It only carries on if some item stays in it. An item stays if its group carries on as the one that holds it in the second, and every other item moves once.
 - Where plans tie, any may be given, but the same input always gives the same one. The order and repeats of the items that must stay make no difference to it.
 - A plan's lists follow the first grouping's order, with new groups in the order in which moves first reach them.
-- A plan prints one line for each move and nothing else, so one with no moves prints as empty text. A line calls a group that carries on after the first item that stays in it, and a closing or a new one after its first item.
+- A plan prints one line for each move and nothing else, so one with no moves prints as empty text. A line calls a group that carries on after the first item that stays in it, and a closing or a new one after its first item. The result of `names` prints the same lines with the names, and not its rows.
 - Two plans are equal if their groupings are equal and the same items move.
 - A plan is refused first for different items, then for a listed item that the groupings don't have, and then for two listed items that can't both stay.
 - In a stage, items that join the same new group are together, and a closing group lasts until its last item leaves. Listed items that have no move, or are unknown, are ignored.

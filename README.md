@@ -71,7 +71,7 @@ fn main() {
 
   // Ann moves from north to east
   // Cy moves from north to south
-  for move in plan.names(rows, spare_names: ["east"]).moves { Console.print("{move}") }
+  Console.print("{plan.names(rows, spare_names: ["east"])}")
 }
 ```
 

@@ -5,6 +5,11 @@ part of groupings
 // Each item's name after a plan, and the plan's moves. Both are in the first grouping's order.
 pub data Names<T: Owned, Name> { rows: List<(T, Name)>, moves: List<NamedMove<T, Name>> }
 
+// Prints a line for each move, as the plan does.
+Names<T: Shown, Name: Shown> is Shown {
+  fn text(self) -> Text { @moves.map(move => "{move}").join("\n") }
+}
+
 // An item that moves, with its old name and its new one.
 pub data NamedMove<T: Owned, Name> { item: T, from: Name, to: Name }
 

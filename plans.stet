@@ -23,6 +23,12 @@ pub data CarriedOn { first: Size, second: Size }
 // An item leaves a group of the first grouping, and joins a group of the second.
 pub data Move<T: Owned> { item: T, from: Size, to: Size }
 
+Move<T: Shown> is Shown {
+  fn text(self) -> Text {
+    "{@item} moves from the first's group {@from} to the second's group {@to}"
+  }
+}
+
 // Why no plan leaves all the listed items in place. Two that are `parted` are together in the first
 // grouping and apart in the second, and two that are `joined` are the other way around.
 pub type CantStay<T: Owned> = unknown(T) | parted(T, T) | joined(T, T)

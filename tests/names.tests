@@ -36,7 +36,7 @@ test "a new group doesn't take the name of one that closes" {
   plan = plan_keeping(["a"])
   names = plan.names(north_and_south(), ["south", "east", "west"])
   expect names.rows == named("abc", "north") + named("de", "east") + named("fg", "north")
-  expect names.moves.map(move => "{move}") == [
+  expect "{names}".lines() == [
     "d moves from north to east",
     "e moves from north to east",
     "f moves from south to north",

@@ -79,6 +79,7 @@ test "plans are equal if their groupings are, and the same items move" {
 test "an item that must stay can make a plan longer" {
   plan = letters("abcde fg").plan_to(letters("abcfg de"), must_stay: ["a"])
   expect moves(plan) == [("d", 0, 1), ("e", 0, 1), ("f", 1, 0), ("g", 1, 0)]
+  expect "{plan.moves()[0]}" == "d moves from the first's group 0 to the second's group 1"
   expect carried_on(plan) == [(0, 0)]
   expect plan.closed_groups() == [1] and plan.new_groups() == [1]
 }
