@@ -55,29 +55,8 @@ pub fn most_staying(first: Numbering, second: Numbering, pinned: [Size]) -> List
       }
     }
 
-    prove every at, mark in marks {
-      if mark {
-        any overlap in overlaps {
-          overlap.first == first.group_at[at] and overlap.second == second.group_at[at]
-        }
-      }
-    }
-
     prove every overlap in overlaps {
       overlap.size == shared_before(first, second, overlap.first, overlap.second, marks.size)
-    }
-
-    prove every at in 0..marks.size {
-      (row, column) = (first.group_at[at], second.group_at[at])
-      row < row_prices.size and column < column_prices.size
-    }
-
-    prove every at in 0..marks.size {
-      (row, column) = (first.group_at[at], second.group_at[at])
-      if marks[at] {
-        shared_before(first, second, row, column, marks.size)
-          <= row_prices[row] + column_prices[column]
-      }
     }
 
     prices_are_a_limit(first, second, marks, row_prices, column_prices, marks.size)

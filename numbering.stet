@@ -96,11 +96,7 @@ pub fn Numbering.first_among(self, positions: [Size]) -> List<Size?> {
   }
 
   var found: List<Size?> = List.filled(@group_count(), none)
-  for done, at in positions {
-    invariant found.size == @group_count() and every group, first in found {
-      first == positions[..done].first_where(earlier => @group_at[earlier] == group)
-    }
-
+  for at in positions {
     if found[@group_at[at]] is none { found[@group_at[at]] = at }
   }
 

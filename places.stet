@@ -29,7 +29,6 @@ pub fn Places.of(first: Numbering, second: Numbering, stays: [Bool]) -> Places {
   var anchors = copy first.firsts
   var carried_from: List<Size?> = List.filled(second.group_count(), none)
   for at, is_staying in stays {
-    invariant anchors.size == first.group_count() and carried_from.size == second.group_count()
     invariant every row, anchor in anchors { anchor < stays.size and first.group_at[anchor] == row }
     invariant every column, carried in carried_from {
       if carried is some(row) {
@@ -49,19 +48,12 @@ pub fn Places.of(first: Numbering, second: Numbering, stays: [Bool]) -> Places {
   }
 
   var place_of = List<Size>()
-  spec first_anchors = anchors
   for column, carried in carried_from {
-    invariant place_of.size == column and anchors.size >= first_anchors.size
-    invariant every row, anchor in first_anchors { anchors[row] == anchor }
-    invariant every anchor in anchors { anchor < stays.size }
+    invariant place_of.size == column and anchors.size >= first.group_count()
     invariant every earlier, place in place_of {
       place < anchors.size
         and second.group_at[anchors[place]] == earlier
         and (carried_from[earlier] is none or carried_from[earlier] == place)
-    }
-
-    invariant every place in first_anchors.size..anchors.size {
-      place_of.get(second.group_at[anchors[place]]) == place
     }
 
     place_of.push(carried else anchors.size)
