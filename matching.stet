@@ -49,6 +49,7 @@ pub fn most_staying(first: Numbering, second: Numbering, pinned: [Size]) -> List
       marks.count(mark => mark) <= row_prices.sum() + column_prices.sum()
     }
   } by {
+    // A position that can stay along with the pinned ones is in an overlap that wasn't left out.
     prove every at, mark in marks {
       if mark {
         row_pins[first.group_at[at]] == column_pins[second.group_at[at]]
