@@ -1,7 +1,7 @@
 # Notes
 
 ## Open questions about the spec
-None.
+- **What should happen when a new group is wanted under a name that another group ends up with?** The ticket says that a new group takes its wanted name, but two groups with one name would break rule 11. That happens if the name belongs to a group that carries on, or if two new groups want it. For now it's refused, naming an item of each group. The other choice is to give the group a spare name, but then a wish would be dropped unseen.
 
 ## Rules that must always hold
 1. Every item that I put in is in exactly one group, and no group is empty.
@@ -15,6 +15,8 @@ None.
 9. Carrying out a whole plan gives the second grouping, no item that must stay moves, and no such plan is shorter. With none listed, its length is the fewest moves that I'm told.
 10. A refusal of a plan or of names gives an item or a pair that really shows it, or the true number of missing names.
 11. After a plan, two items have the same name exactly when the second grouping has them together, and an item's name changes exactly when it moves.
+12. Wanted names never change who moves, or the name of a group that carries on.
+13. With no wanted names, every answer is the same as from `names`.
 
 ## Other rules that a user would notice
 - An empty list given to `of` adds no group. An item that's repeated within one group counts once.
@@ -33,5 +35,8 @@ None.
 - Two plans are equal if their groupings are equal and the same items move.
 - A plan is refused first for different items, then for a listed item that the groupings don't have, and then for two listed items that can't both stay.
 - In a stage, items that join the same new group are together, and a closing group lasts until its last item leaves. Listed items that have no move, or are unknown, are ignored.
-- A group that carries on keeps its name. New groups take spare names in order, skipping any that's already taken or that the rows use, even for a group that closes.
-- Rows that don't describe the first grouping are refused before too few spare names are. A row that's repeated counts once, and the names afterwards have one row for each item, in the first grouping's order.
+- A group that carries on keeps its name. A new group takes the name in the first wanted row that has one of its items. Its later rows, and those for items that end up in a group that carries on, are ignored.
+- A wanted name may be that of a group that closes, so partway through a plan both groups may go by it.
+- The other new groups take spare names in order, skipping any that a new group takes as its wanted name, that's already taken or that the rows use, even for a group that closes. A name that's only in ignored wanted rows isn't skipped.
+- Names are refused first for rows that don't describe the first grouping, then for a wanted name whose item the groupings don't have, then for a wanted name that's taken, and then for too few spare names.
+- A row that's repeated counts once, and the names afterwards have one row for each item, in the first grouping's order.
