@@ -2,7 +2,8 @@
 
 pub module
 
-part changes, distances, names, plans, proofs/listings, proofs/nesting, proofs/pairs, proofs/spares
+part changes, distances, names, plans, wanted
+part proofs/listings, proofs/nesting, proofs/pairs, proofs/spares
 
 import math
 import ./matching

@@ -83,36 +83,52 @@ pub fn Plan.names<T: Key + Copy + Owned, Name: Key + Copy>(
     }
   }
 
-  // A place's name is at its position here, since the first grouping's groups come first.
+  @names_with_wanted(rows, [], spare_names) catch CantName(_) { panic("no name is wanted") }
+}
+
+// Like `names`, but a new group takes the name in the first `wanted` row that has one of its items,
+// and needs no spare name. The other wanted rows are ignored, so they can be another team's whole
+// table. This is a call of its own so that callers of `names` don't have to handle `CantName`.
+pub fn Plan.names_with_wanted<T: Key + Copy + Owned, Name: Key + Copy>(
+  self,
+  rows: [(T, Name)],
+  wanted: [(T, Name)],
+  spare_names: [Name] = [],
+) -> Names<T, Name> fails WrongRows<T> | CantName<T> | TooFewNames {
   var names = @first.group_names(rows)
-  spec old_names = names
-  prove every name: Name { old_names.has(name) == rows.any(row => row.1 == name) }
-  for done, name in spare_names {
-    invariant names.size >= old_names.size
-      and every at in 0..old_names.size { names.key_at(at) == old_names.key_at(at) }
-    invariant every other: Name {
-      names.has(other) == (old_names.has(other) or spare_names[..done].has(other))
-    }
+  given = @give_wanted(edit names, wanted)
 
-    invariant names.size == old_names.size + count_usable(spare_names, rows, done)
-
-    proof usable_names_only_grow(spare_names, rows, done, spare_names.size)
-    if names.size == @places.count() { break }
+  first_spare = names.size
+  needed = first_spare + given.count(at => at is none)
+  for name in spare_names {
+    if names.size == needed { break }
     names.add(name)
   }
 
-  if names.size < @places.count() { fail TooFewNames { missing: @places.count() - names.size } }
+  if names.size < needed { fail TooFewNames { missing: needed - names.size } }
 
+  name_at = fill_gaps(given, first_spare)
   Names {
     rows: List.filled_by(@first.size(), at => {
-      (copy @first.members.key_at(at), copy names.key_at(@places.ends_in[at]))
+      (copy @first.members.key_at(at), copy names.key_at(name_at[@places.ends_in[at]]))
     }),
     moves: @moving_positions().map(at => NamedMove {
       item: @first.members.key_at(at),
       from: names.key_at(@first.numbering.group_at[at]),
-      to: names.key_at(@places.ends_in[at]),
+      to: names.key_at(name_at[@places.ends_in[at]]),
     }),
   }
+}
+
+// Puts `start`, `start + 1` and so on where a number is missing.
+fn fill_gaps(numbers: [Size?], start: Size) -> List<Size> {
+  var filled = List<Size>(), next = start
+  for number in numbers {
+    filled.push(number else next)
+    if number is none { next += 1 }
+  }
+
+  filled
 }
 
 // Returns the groups' names in order, if the rows describe this grouping.

@@ -6,7 +6,7 @@ fn plan_keeping(must_stay: [Text]) -> Plan<Text> {
   letters("abcde fg").plan_to(letters("abcfg de"), must_stay)
 }
 
-fn named(items: Str, name: Str) -> List<(Text, Text)> {
+pub fn named(items: Str, name: Str) -> List<(Text, Text)> {
   letters(items).items().map(item => (item, "{name}"))
 }
 
