@@ -107,17 +107,24 @@ pub fn Plan.names_with_wanted<T: Key + Copy + Owned, Name: Key + Copy>(
 
   if names.size < needed { fail TooFewNames { missing: needed - names.size } }
 
-  name_at = fill_gaps(given, first_spare)
+  new_names = fill_gaps(given, first_spare)
   Names {
     rows: List.filled_by(@first.size(), at => {
-      (copy @first.members.key_at(at), copy names.key_at(name_at[@places.ends_in[at]]))
+      (copy @first.members.key_at(at), copy names.key_at(@name_position(at, new_names)))
     }),
     moves: @moving_positions().map(at => NamedMove {
       item: @first.members.key_at(at),
       from: names.key_at(@first.numbering.group_at[at]),
-      to: names.key_at(name_at[@places.ends_in[at]]),
+      to: names.key_at(@name_position(at, new_names)),
     }),
   }
+}
+
+// Where the name that this position ends up with is among all the names, given where each new
+// group's is. The first grouping's names come first, in the order of its groups.
+fn Plan.name_position(self, at: Size, new_names: [Size]) -> Size {
+  place = @places.ends_in[at]
+  if place < @first.group_count() { place } else { new_names[place - @first.group_count()] }
 }
 
 // Puts `start`, `start + 1` and so on where a number is missing.

@@ -15,8 +15,23 @@ CantName<T: Shown> is Shown {
   }
 }
 
+// For each new group, the first wanted row that has one of its items.
+fn Plan.first_rows<T: Key + Copy + Owned, Name: Key + Copy>(
+  self,
+  wanted: [(T, Name)],
+) -> List<Size?> fails CantName<T> {
+  var first_rows: List<Size?> = List.filled(@places.count() - @first.group_count(), none)
+  for row, (item, _) in wanted {
+    at = @first.members.position(item) else fail :unknown(item)
+    new = @places.ends_in[at] - @first.group_count()
+    if new >= 0 and first_rows[new] is none { first_rows[new] = row }
+  }
+
+  first_rows
+}
+
 // Adds the new groups' wanted names to `names`, which starts as those of the first grouping's
-// groups. Returns where each place's name is in it, or none if the place needs a spare name.
+// groups. Returns where each new group's name is in it, or none if the group needs a spare name.
 fn Plan.give_wanted<T: Key + Copy + Owned, Name: Key + Copy>(
   self,
   edit names: Set<Name>,
@@ -24,29 +39,31 @@ fn Plan.give_wanted<T: Key + Copy + Owned, Name: Key + Copy>(
 ) -> List<Size?> fails CantName<T> {
   from wanted
 
-  var positions = List<Size>()
-  for (item, _) in wanted {
-    positions.push(@first.members.position(item) else fail :unknown(item))
+  first_rows = @first_rows(wanted)
+  var given: List<Size?> = List.filled(first_rows.size, none)
+  var reused = Set<Size>()
+  for new, first_row in first_rows {
+    row = first_row else continue
+    (item, name) = wanted[row]
+    if names.add(name) {
+      given[new] = names.size - 1
+      continue
+    }
+
+    at = names.position(name) else panic("it was already there")
+    is_old = at < @first.group_count()
+    if is_old and @places.lasts(at) {
+      fail :taken(item, @first.members.key_at(@places.anchors[at]))
+    }
+
+    // A closing group's name is free, but only once.
+    is_free = is_old and reused.add(at)
+    if not is_free and given.find(at) is some(rival) and first_rows[rival] is some(rival_row) {
+      fail :taken(item, wanted[rival_row].0)
+    }
+
+    given[new] = at
   }
 
-  var name_at: List<Size?> =
-    List.filled_by(@places.count(), place => if place < names.size { Size(place) } else { none })
-
-  // For each name, the position of an item that ends up with it. A closing group's name is free.
-  var holders: List<Size?> = List.filled_by(names.size, place => {
-    if @places.lasts(place) { @places.anchors[place] } else { none }
-  })
-
-  for row, (item, name) in wanted {
-    place = @places.ends_in[positions[row]]
-    if name_at[place] is not none { continue }
-
-    at = names.position(name) else names.size
-    if names.add(name) { holders.push(none) }
-    if holders[at] is some(holder) { fail :taken(item, @first.members.key_at(holder)) }
-    holders[at] = positions[row]
-    name_at[place] = at
-  }
-
-  name_at
+  given
 }
