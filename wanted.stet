@@ -15,19 +15,28 @@ CantName<T: Shown> is Shown {
   }
 }
 
-// For each new group, the first wanted row that has one of its items.
-fn Plan.first_rows<T: Key + Copy + Owned, Name: Key + Copy>(
+// The wanted row that names a new group.
+data Choice<Name> { row: Size, name: Name }
+
+// For each new group, the first wanted row that has one of its items. Each pass here jumps about in
+// memory, and keeping them apart lets the waits overlap.
+fn Plan.choices<T: Key + Copy + Owned, Name: Key + Copy>(
   self,
   wanted: [(T, Name)],
-) -> List<Size?> fails CantName<T> {
-  var first_rows: List<Size?> = List.filled(@places.count() - @first.group_count(), none)
-  for row, (item, _) in wanted {
-    at = @first.members.position(item) else fail :unknown(item)
-    new = @places.ends_in[at] - @first.group_count()
-    if new >= 0 and first_rows[new] is none { first_rows[new] = row }
+) -> List<Choice<Name>?> fails CantName<T> {
+  var positions = List<Size>()
+  for (item, _) in wanted {
+    positions.push(@first.members.position(item) else fail :unknown(item))
   }
 
-  first_rows
+  ends_in = positions.map(at => @places.ends_in[at])
+
+  var first_rows: List<Size?> = List.filled(@places.count() - @first.group_count(), none)
+  for row, place in reverse ends_in {
+    if place >= @first.group_count() { first_rows[place - @first.group_count()] = row }
+  }
+
+  first_rows.map(found => found.map(row => Choice { row, name: wanted[row].1 }))
 }
 
 // Adds the new groups' wanted names to `names`, which starts as those of the first grouping's
@@ -39,12 +48,13 @@ fn Plan.give_wanted<T: Key + Copy + Owned, Name: Key + Copy>(
 ) -> List<Size?> fails CantName<T> {
   from wanted
 
-  first_rows = @first_rows(wanted)
-  var given: List<Size?> = List.filled(first_rows.size, none)
-  var reused = Set<Size>()
-  for new, first_row in first_rows {
-    row = first_row else continue
-    (item, name) = wanted[row]
+  choices = @choices(wanted)
+  names.reserve(choices.count(choice => choice is not none))
+
+  var given: List<Size?> = List.filled(choices.size, none)
+  var is_reused = List.filled(@first.group_count(), false)
+  for new, choice in choices {
+    Choice { row, name } = choice else continue
     if names.add(name) {
       given[new] = names.size - 1
       continue
@@ -53,13 +63,14 @@ fn Plan.give_wanted<T: Key + Copy + Owned, Name: Key + Copy>(
     at = names.position(name) else panic("it was already there")
     is_old = at < @first.group_count()
     if is_old and @places.lasts(at) {
-      fail :taken(item, @first.members.key_at(@places.anchors[at]))
+      fail :taken(wanted[row].0, @first.members.key_at(@places.anchors[at]))
     }
 
     // A closing group's name is free, but only once.
-    is_free = is_old and reused.add(at)
-    if not is_free and given.find(at) is some(rival) and first_rows[rival] is some(rival_row) {
-      fail :taken(item, wanted[rival_row].0)
+    if is_old and not is_reused[at] {
+      is_reused[at] = true
+    } else if given.find(at) is some(earlier) and choices[earlier] is some(rival) {
+      fail :taken(wanted[row].0, wanted[rival.row].0)
     }
 
     given[new] = at
