@@ -19,6 +19,8 @@ pub fn most_staying(first: Numbering, second: Numbering, pinned: [Size]) -> List
     }
   }
 
+  claim touches_all(first, second, result)
+
   // A group with a pinned position can only pair with that position's other group. That leaves
   // their overlap with no rival, so the best pairing has it.
   (row_pins, column_pins) = (first.first_among(pinned), second.first_among(pinned))
@@ -61,6 +63,16 @@ pub fn most_staying(first: Numbering, second: Numbering, pinned: [Size]) -> List
     }
 
     prices_are_a_limit(first, second, marks, row_prices, column_prices, marks.size)
+  }
+
+  // A position that shares no group with one that stays could stay too.
+  prove every at in 0..stays.size { is_touched(first, second, stays, at) } by {
+    spec marks = range_list(0, stays.size).map(i => stays[i] or i == at)
+    prove if not is_touched(first, second, stays, at) {
+      can_stay(first, second, marks)
+        and has_marked(marks, pinned)
+        and marks.count(mark => mark) > stays.count(mark => mark)
+    }
   }
 
   stays
@@ -110,5 +122,18 @@ pub spec fn can_stay(first: Numbering, second: Numbering, marks: [Bool]) -> Bool
     every j in 0..marks.size {
       if marks[i] and marks[j] { first.together(i, j) == second.together(i, j) }
     }
+  }
+}
+
+// Whether every position shares a group with a marked one, in one numbering or the other.
+pub spec fn touches_all(first: Numbering, second: Numbering, marks: [Bool]) -> Bool {
+  every at in 0..marks.size { is_touched(first, second, marks, at) }
+}
+
+spec fn is_touched(first: Numbering, second: Numbering, marks: [Bool], at: Int) -> Bool {
+  any i, mark in marks {
+    mark
+      and (first.group_at.get(i) == first.group_at.get(at)
+        or second.group_at.get(i) == second.group_at.get(at))
   }
 }

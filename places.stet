@@ -16,6 +16,7 @@ pub type Places {
 pub fn Places.of(first: Numbering, second: Numbering, stays: [Bool]) -> Places {
   proved require matching.can_stay(first, second, stays)
   claim result.start_from(first)
+  claim if matching.touches_all(first, second, stays) { result.only_branch_from_lasting(first) }
   claim every i in 0..stays.size {
     every j in 0..stays.size {
       (result.ends_in[i] == result.ends_in[j]) == second.together(i, j)
@@ -81,4 +82,11 @@ pub spec fn Places.start_from(self, first: Numbering) -> Bool {
         and place == if place < first.group_count() { first.group_at[at] } else { @ends_in[at] }
     }
     and every place in @ends_in { place < @anchors.size and @ends_in[@anchors[place]] == place }
+}
+
+// Whether each position that ends up in a new place comes from a group that lasts.
+pub spec fn Places.only_branch_from_lasting(self, first: Numbering) -> Bool {
+  @start_from(first) and every at, group in first.group_at {
+    if @ends_in[at] >= first.group_count() { @ends_in[@anchors[group]] == group }
+  }
 }

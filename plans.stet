@@ -16,6 +16,8 @@ pub type Plan<T: Key + Copy + Owned> {
       (here == there) == @second.together(@first.members.key_at(i), @first.members.key_at(j))
     }
   }
+  // Nobody moves from a closing group to a new one, so a new group can take a closing one's name.
+  claim @places.only_branch_from_lasting(@first.numbering)
 
 // A group of the first grouping, and the group of the second that it carries on as.
 pub data CarriedOn { first: Size, second: Size }
