@@ -3,7 +3,7 @@
 pub module
 
 part changes, distances, names, plans, wanted
-part proofs/listings, proofs/nesting, proofs/pairs, proofs/spares
+part proofs/choices, proofs/listings, proofs/nesting, proofs/pairs, proofs/spares
 
 import math
 import ./matching

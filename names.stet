@@ -95,12 +95,73 @@ pub fn Plan.names_with_wanted<T: Key + Copy + Owned, Name: Key + Copy>(
   wanted: [(T, Name)],
   spare_names: [Name] = [],
 ) -> Names<T, Name> fails WrongRows<T> | CantName<T> | TooFewNames {
+  claim if fails WrongRows(reason) { @first.is_contradicted_by(rows, reason) }
+  claim fails WrongRows(_) == not @first.is_described_by(rows)
+  claim if fails CantName(reason) { @cant_grant(rows, wanted, reason) }
+  claim if @first.is_described_by(rows) { fails CantName(_) == not @can_grant(rows, wanted) }
+
+  spec usable = count_usable(spare_names, rows + @deciding_rows(wanted), spare_names.size)
+  spec unnamed = @new_groups().count(group => not @has_a_row(wanted, group))
+  claim if succeeds { usable >= unnamed }
+  claim if fails TooFewNames { missing } { missing > 0 and missing == unnamed - usable }
+
+  claim if succeeds {
+    every i, row in wanted {
+      if @decides(wanted, i) { result.rows.has(row) }
+    }
+  }
+
+  // Whatever is wanted, the result has all that `names` claims of its own.
+  claim if succeeds { result.rows.map(row => row.0) == @first.items() }
+  claim if succeeds {
+    every a in result.rows {
+      every b in result.rows { (a.1 == b.1) == @second.together(a.0, b.0) }
+    }
+  }
+
+  claim if succeeds {
+    every before in rows {
+      every after in result.rows {
+        if before.0 == after.0 { (before.1 == after.1) == @stays(after.0) }
+      }
+    }
+  }
+
+  claim if succeeds {
+    result.moves.map(move => move.item) == @moves().map(move => move.item)
+  }
+
+  claim if succeeds {
+    every move in result.moves {
+      rows.has((move.item, move.from)) and result.rows.has((move.item, move.to))
+    }
+  }
+
   var names = @first.group_names(rows)
   given = @give_wanted(edit names, wanted)
+  proof places_tell_groups(self)
+  proof counts_the_unnamed(self, wanted, given)
+  prove every row in rows {
+    @first.group_index(row.0) is some(group) and names.key_at(group) == row.1
+  }
+
+  prove @can_grant(rows, wanted) by { given_names_are_free(self, rows, wanted, names, given) }
 
   first_spare = names.size
   needed = first_spare + given.count(at => at is none)
-  for name in spare_names {
+  spec taken = names
+  spec used = rows + @deciding_rows(wanted)
+  prove every name: Name { taken.has(name) == used.any(row => row.1 == name) }
+  for done, name in spare_names {
+    invariant first_spare <= names.size <= needed
+      and every at in 0..taken.size { names.key_at(at) == taken.key_at(at) }
+    invariant every other: Name {
+      names.has(other) == (taken.has(other) or spare_names[..done].has(other))
+    }
+
+    invariant names.size == taken.size + count_usable(spare_names, used, done)
+
+    proof usable_names_only_grow(spare_names, used, done, spare_names.size)
     if names.size == needed { break }
     names.add(name)
   }
@@ -108,6 +169,17 @@ pub fn Plan.names_with_wanted<T: Key + Copy + Owned, Name: Key + Copy>(
   if names.size < needed { fail TooFewNames { missing: needed - names.size } }
 
   new_names = fill_gaps(given, first_spare)
+  prove every at in 0..@first.size() {
+    @name_position(Size(at), new_names) < names.size
+      and (@name_position(Size(at), new_names) == @first.numbering.group_at[at])
+        == (@places.ends_in[at] == @first.numbering.group_at[at])
+  }
+
+  prove every row in @deciding_rows(wanted) {
+    @first.members.position(row.0) is some(at)
+      and names.key_at(@name_position(Size(at), new_names)) == row.1
+  }
+
   Names {
     rows: List.filled_by(@first.size(), at => {
       (copy @first.members.key_at(at), copy names.key_at(@name_position(at, new_names)))
@@ -129,8 +201,34 @@ fn Plan.name_position(self, at: Size, new_names: [Size]) -> Size {
 
 // Puts `start`, `start + 1` and so on where a number is missing.
 fn fill_gaps(numbers: [Size?], start: Size) -> List<Size> {
+  claim result.size == numbers.size
+  claim every i, number in numbers {
+    if number is some(given) {
+      result[i] == given
+    } else {
+      start <= result[i] < start + numbers.count(other => other is none)
+    }
+  }
+
+  claim every j in 0..numbers.size {
+    every i in 0..j {
+      if numbers[i] is none and numbers[j] is none { result[i] < result[j] }
+    }
+  }
+
   var filled = List<Size>(), next = start
-  for number in numbers {
+  for done, number in numbers {
+    invariant filled.size == done and next == start + numbers[..done].count(other => other is none)
+    invariant every i in 0..done {
+      if numbers[i] is some(given) { filled[i] == given } else { start <= filled[i] < next }
+    }
+
+    invariant every j in 0..done {
+      every i in 0..j {
+        if numbers[i] is none and numbers[j] is none { filled[i] < filled[j] }
+      }
+    }
+
     filled.push(number else next)
     if number is none { next += 1 }
   }

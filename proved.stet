@@ -1,6 +1,6 @@
 // Laws about several calls, or about a caller's closure. Each is a function that makes the calls.
 // This file is only here for its proofs, and the package's users can't import it.
-import ./groupings { Grouping, Plan }
+import ./groupings { CantName, Grouping, Plan }
 
 // Generic code is proved for the types that it's given.
 type Customers = Grouping<Text>
@@ -82,6 +82,17 @@ pub fn names_describe_the_second_grouping(
   claim if succeeds { plan.second.is_described_by(result) }
 
   plan.names(rows, spare_names).rows
+}
+
+// So `names`, which is this call, never reaches its panic.
+pub fn wanting_nothing_is_never_refused(
+  plan: Plan<Text>,
+  rows: [(Text, Text)],
+  spare_names: [Text],
+) {
+  claim never fails CantName(_)
+
+  _ = plan.names_with_wanted(rows, [], spare_names)
 }
 
 pub data NoKey {}

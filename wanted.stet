@@ -24,8 +24,18 @@ fn Plan.choices<T: Key + Copy + Owned, Name: Key + Copy>(
   self,
   wanted: [(T, Name)],
 ) -> List<Choice<Name>?> fails CantName<T> {
+  claim succeeds == every row in wanted { @first.has(row.0) }
+  claim if fails reason {
+    reason is :unknown(item) and not @first.has(item) and wanted.any(row => row.0 == item)
+  }
+
+  claim if succeeds { @are_choices(wanted, result) }
+
   var positions = List<Size>()
-  for (item, _) in wanted {
+  for done, (item, _) in wanted {
+    invariant positions.size == done
+      and every i, at in positions { @first.members.position(wanted[i].0) == at }
+
     positions.push(@first.members.position(item) else fail :unknown(item))
   }
 
@@ -33,6 +43,19 @@ fn Plan.choices<T: Key + Copy + Owned, Name: Key + Copy>(
 
   var first_rows: List<Size?> = List.filled(@places.count() - @first.group_count(), none)
   for row, place in reverse ends_in {
+    invariant first_rows.size == @places.count() - @first.group_count()
+    invariant every new, found in first_rows {
+      if found is some(i) {
+        row <= i < wanted.size and ends_in[i] == @first.group_count() + new
+      }
+    }
+
+    invariant every i in row..wanted.size {
+      if ends_in[i] >= @first.group_count() {
+        first_rows[ends_in[i] - @first.group_count()] is some(first) and first <= i
+      }
+    }
+
     if place >= @first.group_count() { first_rows[place - @first.group_count()] = row }
   }
 
@@ -48,13 +71,76 @@ fn Plan.give_wanted<T: Key + Copy + Owned, Name: Key + Copy>(
 ) -> List<Size?> fails CantName<T> {
   from wanted
 
+  proved require names.size == @first.group_count()
+  spec old_names = old names
+  spec deciding = @deciding_rows(wanted)
+  claim fails :unknown(_) == wanted.any(row => not @first.has(row.0))
+  claim if fails :unknown(item) { not @first.has(item) and wanted.any(row => row.0 == item) }
+  claim if fails :taken(a, b) {
+    not @second.together(a, b) and any row in deciding {
+      row.0 == a
+        and (deciding.has((b, row.1)) or (@stays(b) and old_names.position(row.1) == @place_of(b)))
+    }
+  }
+
+  claim if succeeds {
+    names.size >= old_names.size
+      and every at in 0..old_names.size { names.key_at(at) == old_names.key_at(at) }
+  }
+
+  claim if succeeds {
+    every name: Name {
+      names.has(name) == (old_names.has(name) or deciding.any(row => row.1 == name))
+    }
+  }
+
+  claim if succeeds {
+    result.size == @places.count() - @first.group_count() and @are_free(result, names.size)
+  }
+
+  claim if succeeds {
+    every new, found in result {
+      (found is none) == every row in wanted { @place_of(row.0) != @first.group_count() + new }
+    }
+  }
+
+  claim if succeeds {
+    every row in deciding {
+      result.get(@place_of(row.0) - @first.group_count()) is some(some(at))
+        and names.key_at(at) == row.1
+    }
+  }
+
   choices = @choices(wanted)
+  proof places_tell_groups(self)
+  proof choices_decide(self, wanted, choices)
   names.reserve(choices.count(choice => choice is not none))
 
   var given: List<Size?> = List.filled(choices.size, none)
   var is_reused = List.filled(@first.group_count(), false)
   for new, choice in choices {
+    invariant names.size >= old_names.size
+      and every at in 0..old_names.size { names.key_at(at) == old_names.key_at(at) }
+    invariant given.size == choices.size and is_reused.size == old_names.size
+    invariant @are_free(given, names.size)
+    invariant every i, found in given {
+      if i < new and choices[i] is some(made) {
+        found is some(at) and names.key_at(at) == made.name
+      } else {
+        found is none
+      }
+    }
+
+    invariant every at in old_names.size..names.size {
+      deciding.any(row => row.1 == names.key_at(at))
+    }
+
+    invariant every at in 0..names.size {
+      given.has(Size(at)) == (at >= old_names.size or is_reused[at])
+    }
+
     Choice { row, name } = choice else continue
+    prove deciding.has(wanted[row]) and wanted[row].1 == name
     if names.add(name) {
       given[new] = names.size - 1
       continue
@@ -63,6 +149,8 @@ fn Plan.give_wanted<T: Key + Copy + Owned, Name: Key + Copy>(
     at = names.position(name) else panic("it was already there")
     is_old = at < @first.group_count()
     if is_old and @places.lasts(at) {
+      spec stayer = @first.members.key_at(@places.anchors[at])
+      prove @stays(stayer) and @place_of(stayer) == at and old_names.position(name) == at
       fail :taken(wanted[row].0, @first.members.key_at(@places.anchors[at]))
     }
 
@@ -70,11 +158,85 @@ fn Plan.give_wanted<T: Key + Copy + Owned, Name: Key + Copy>(
     if is_old and not is_reused[at] {
       is_reused[at] = true
     } else if given.find(at) is some(earlier) and choices[earlier] is some(rival) {
+      prove deciding.has(wanted[rival.row]) and wanted[rival.row].1 == name
       fail :taken(wanted[row].0, wanted[rival.row].0)
     }
 
     given[new] = at
   }
 
+  prove every name: Name {
+    if old_names.position(name) is some(at) { names.key_at(at) == name and names.has(name) }
+  }
+
   given
+}
+
+// Whether this wanted row is the first that has an item of some new group.
+pub spec fn Plan.decides<T: Key + Copy + Owned, Name: Key + Copy>(
+  self,
+  wanted: [(T, Name)],
+  i: Int,
+) -> Bool {
+  wanted.get(i) is some(row)
+    and @second.group_index(row.0) is some(group)
+    and @keeps_nobody_in(@second, group)
+    and every j in 0..i { not @second.together(wanted[j].0, row.0) }
+}
+
+// The wanted rows that aren't ignored.
+pub spec fn Plan.deciding_rows<T: Key + Copy + Owned, Name: Key + Copy>(
+  self,
+  wanted: [(T, Name)],
+) -> [(T, Name)] {
+  claim every i, row in wanted {
+    if @decides(wanted, i) { result.has(row) }
+  }
+
+  claim every row in result {
+    any i in 0..wanted.size { @decides(wanted, i) and wanted[i] == row }
+  }
+
+  range_list(0, wanted.size).filter_map(i => if @decides(wanted, i) { wanted.get(i) } else { none })
+}
+
+// Whether some wanted row has an item of this group of the second grouping.
+pub spec fn Plan.has_a_row<T: Key + Copy + Owned, Name: Key + Copy>(
+  self,
+  wanted: [(T, Name)],
+  group: Int,
+) -> Bool {
+  any row in wanted { @second.group_index(row.0) == group }
+}
+
+// Whether every wanted item is known, and no two groups would end up with the same name.
+pub spec fn Plan.can_grant<T: Key + Copy + Owned, Name: Key + Copy>(
+  self,
+  rows: [(T, Name)],
+  wanted: [(T, Name)],
+) -> Bool {
+  deciding = @deciding_rows(wanted)
+  are_known = every row in wanted { @first.has(row.0) }
+  are_known and every a in deciding {
+    not rows.any(b => b.1 == a.1 and @stays(b.0))
+      and not deciding.any(b => b.1 == a.1 and not @second.together(a.0, b.0))
+  }
+}
+
+// Whether the reason really shows that the wanted names can't be given. A name that's taken is only
+// a reason if no item is unknown.
+pub spec fn Plan.cant_grant<T: Key + Copy + Owned, Name: Key + Copy>(
+  self,
+  rows: [(T, Name)],
+  wanted: [(T, Name)],
+  reason: CantName<T>,
+) -> Bool {
+  deciding = @deciding_rows(wanted)
+  are_known = every row in wanted { @first.has(row.0) }
+  match reason {
+    :unknown(item) => not @first.has(item) and wanted.any(row => row.0 == item)
+    :taken(a, b) => are_known and not @second.together(a, b) and any row in deciding {
+      row.0 == a and (deciding.has((b, row.1)) or (@stays(b) and rows.has((b, row.1))))
+    }
+  }
 }

@@ -1,0 +1,133 @@
+// Why each new group gets the name that's wanted for it, and no other group has that name.
+
+part of groupings
+
+// The place that an item ends up in, or -1 if the plan doesn't have it.
+spec fn Plan.place_of(self, item: T) -> Int {
+  at = @first.members.position(item) else return -1
+  @places.ends_in.get(at) else -1
+}
+
+// Whether there's a choice for just the new groups that have a wanted row, and it's their first.
+spec fn Plan.are_choices<T: Key + Copy + Owned, Name: Key + Copy>(
+  self,
+  wanted: [(T, Name)],
+  choices: [Choice<Name>?],
+) -> Bool {
+  start = @first.group_count()
+  choices.size == @places.count() - start
+    and every new, choice in choices {
+      if choice is some(made) {
+        made.row < wanted.size
+          and @place_of(wanted[made.row].0) == start + new
+          and wanted[made.row].1 == made.name
+      }
+    }
+    and every i, row in wanted {
+      if @place_of(row.0) >= start {
+        choices[@place_of(row.0) - start] is some(made) and made.row <= i
+      }
+    }
+}
+
+// Whether these positions among `size` names all differ, and none is that of a group that carries
+// on.
+spec fn Plan.are_free(self, given: [Size?], size: Int) -> Bool {
+  every j, found in given {
+    if found is some(at) {
+      at < size
+        and (at >= @first.group_count() or not @places.lasts(at))
+        and every i in 0..j { given[i] != found }
+    }
+  }
+}
+
+// The new groups are the places after the first grouping's groups.
+proof fn places_tell_groups<T: Key + Copy + Owned>(plan: Plan<T>) {
+  claim every item: T {
+    (plan.place_of(item) >= plan.first.group_count())
+      == (plan.second.group_index(item) is some(group) and plan.keeps_nobody_in(plan.second, group))
+  }
+
+  claim every a: T {
+    every b: T {
+      plan.second.together(a, b) == (plan.first.has(a) and plan.place_of(a) == plan.place_of(b))
+    }
+  }
+}
+
+// The choices are just the rows that decide.
+proof fn choices_decide<T: Key + Copy + Owned, Name: Key + Copy>(
+  plan: Plan<T>,
+  wanted: [(T, Name)],
+  choices: [Choice<Name>?],
+) {
+  require plan.are_choices(wanted, choices)
+
+  claim every choice in choices {
+    if choice is some(made) { plan.decides(wanted, made.row) }
+  }
+
+  claim every i, row in wanted {
+    if plan.decides(wanted, i) {
+      choices.get(plan.place_of(row.0) - plan.first.group_count()) is some(some(made))
+        and made.row == i
+    }
+  }
+
+  places_tell_groups(plan)
+}
+
+// The new groups that `give_wanted` leaves without a name are those with no wanted row.
+proof fn counts_the_unnamed<T: Key + Copy + Owned, Name: Key + Copy>(
+  plan: Plan<T>,
+  wanted: [(T, Name)],
+  given: [Size?],
+) {
+  require given.size == plan.places.count() - plan.first.group_count()
+  require every new, found in given {
+    (found is none)
+      == every row in wanted { plan.place_of(row.0) != plan.first.group_count() + new }
+  }
+
+  claim given.count(at => at is none)
+    == plan.new_groups().count(group => not plan.has_a_row(wanted, group))
+
+  places_tell_groups(plan)
+  groups = plan.new_groups()
+  prove groups.size == given.size
+  prove every new, group in groups {
+    (given[new] is none) == not plan.has_a_row(wanted, group)
+  } by {
+    anchor = plan.first.members.key_at(plan.places.anchors[plan.first.group_count() + new])
+    prove plan.second.group_index(anchor) == group
+    prove plan.place_of(anchor) == plan.first.group_count() + new
+    prove every item: T {
+      plan.second.together(anchor, item) == (plan.second.group_index(item) == group)
+    }
+  }
+}
+
+// If `give_wanted` finds a free position for each wanted name, then none of them was taken.
+proof fn given_names_are_free<T: Key + Copy + Owned, Name: Key + Copy>(
+  plan: Plan<T>,
+  rows: [(T, Name)],
+  wanted: [(T, Name)],
+  names: Set<Name>,
+  given: [Size?],
+) {
+  require every row in wanted { plan.first.has(row.0) }
+  require names.size >= plan.first.group_count(), plan.are_free(given, names.size)
+  require every row in rows {
+    plan.first.group_index(row.0) is some(group) and names.key_at(group) == row.1
+  }
+
+  require every row in plan.deciding_rows(wanted) {
+    given.get(plan.place_of(row.0) - plan.first.group_count()) is some(some(at))
+      and names.key_at(at) == row.1
+  }
+
+  claim plan.can_grant(rows, wanted)
+
+  places_tell_groups(plan)
+}
