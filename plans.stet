@@ -101,7 +101,7 @@ pub fn Grouping.plan_to(self, other: Grouping<T>, must_stay: [T] = []) -> Plan<T
     }
   } by {
     spec marks = items.map(item => staying.has(item))
-    prove matching.can_stay(@numbering, theirs, marks)
+    agreeing_items_can_stay(self, other, theirs, staying, marks)
     prove matching.has_marked(marks, pinned)
     prove @count_outside(staying) == @size() - marks.count(mark => mark)
   }

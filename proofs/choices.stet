@@ -130,4 +130,22 @@ proof fn given_names_are_free<T: Key + Copy + Owned, Name: Key + Copy>(
   claim plan.can_grant(rows, wanted)
 
   places_tell_groups(plan)
+  deciding = plan.deciding_rows(wanted)
+  prove every row in rows {
+    if plan.stays(row.0) {
+      names.position(row.1) is some(at) and at < plan.first.group_count() and plan.places.lasts(at)
+    }
+  }
+
+  prove every row in deciding {
+    names.position(row.1) is some(at)
+      and given[plan.place_of(row.0) - plan.first.group_count()] == at
+      and (at >= plan.first.group_count() or not plan.places.lasts(at))
+  }
+
+  prove every a in deciding {
+    every b in deciding {
+      if a.1 == b.1 { plan.place_of(a.0) == plan.place_of(b.0) }
+    }
+  }
 }
