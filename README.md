@@ -85,8 +85,36 @@ fn main() {
 | `plan.moves()` | Each `item` that moves, `from` a group of the first `to` a group of the second. |
 | `plan.stage(items)` | The grouping once just those items have moved. |
 | `plan.names(rows, spare_names)` | Every item's name afterwards, as `rows`, and the `moves` with their old and new names. It fails with `WrongRows` if the rows don't describe the first grouping, and otherwise with `TooFewNames` if the new groups need more spare names. |
+| `plan.names_with_wanted(rows, wanted, spare_names)` | The same, with the names that you want for the new groups (see below). |
 
 On a million customers, a plan took about as long as `fewest_moves`, and up to 0.4 seconds more when nearly all of them were listed. A stage took about as long as building a grouping, and the names one to three times as long, which was under half a second.
+
+### Choosing a new group's name
+`names_with_wanted` also takes rows of an item and what to call the group that it ends up in. They can be the other team's whole table, or just a row or two of it.
+
+```stet
+import team/groupings { Grouping }
+
+fn main() {
+  ours: List<(Text, Text)> = [("Ann", "north"), ("Bo", "north"), ("Cy", "north"), ("Di", "north")]
+  theirs: List<(Text, Text)> = [("Ann", "shop"), ("Bo", "shop"), ("Cy", "online"), ("Di", "export")]
+  plan = Grouping<Text>.of_labels(ours).plan_to(Grouping<Text>.of_labels(theirs))
+
+  // Cy moves from north to online
+  // Di moves from north to export
+  Console.print("{plan.names_with_wanted(ours, theirs)}")
+
+  // Cy moves from north to east
+  // Di moves from north to export
+  Console.print("{plan.names_with_wanted(ours, [("Di", "export")], spare_names: ["east"])}")
+}
+```
+
+A new group takes the name in the first wanted row that has one of its items, and its later rows are ignored. So are the rows for a group that carries on, which is why Ann and Bo are still north. The new groups that are left take spare names in order, skipping those that other groups take.
+
+It fails as `names` does, or with `CantName` if a wanted row's item is `:unknown`, or if a new group's name is `:taken`. A name is taken if a group that carries on has it, or if another new group wants it too. The name of a group that closes is free. `CantName` comes after `WrongRows`, and before `TooFewNames`.
+
+With a wanted name for each of a million items, it took 1.3 to about 2 times as long as `names`.
 
 ## What's proved
 - `of` and `of_labels` keep exactly the items given, together exactly as given, and only refuse an item that's in two groups. `groups()` lists each item once, and no empty group.
@@ -104,6 +132,8 @@ On a million customers, a plan took about as long as `fewest_moves`, and up to 0
 - A stage has the first grouping's items in its order. Two that weren't listed are together as in the first, and two that were are together as in the second. A listed one is with one that wasn't exactly when the second's group for it is what the other's group carries on as.
 - After `names`, two items have the same name exactly when the second grouping has them together, and an item's name changes exactly when it moves. The named moves are the plan's, each with its item's old and new name.
 - `names` refuses rows exactly when they don't describe the first grouping, with an item or a pair that shows it. Otherwise it only refuses if there are too few usable spare names, and says exactly how many more are needed.
+- After `names_with_wanted`, each new group that has a wanted row has the name in its first one. All that's said above of the names and moves after `names` still holds, so wanted names never change who moves, or the name of a group that carries on. `names` is this call with nothing wanted.
+- `names_with_wanted` refuses rows as `names` does. Otherwise it refuses the wanted names exactly when one is for an unknown item or would give two groups the same name, with an item or a pair that shows it. Otherwise it only refuses if the new groups with no wanted row have too few usable spare names, and says exactly how many more are needed.
 - All nine calls that need the same items fail with `DifferentItems` exactly when the items differ. The item that's named is really in just the grouping that it's said to be in.
 - `singletons`, `one_group`, `restricted_to` and `product` have the items and pairs described above. A product is only refused if it's over the limit, and the refusal has both groupings' sizes.
 - Items are listed in the order in which they were first given, and groups in that of their first items. A refinement, a coarsening and a restriction keep the first grouping's order. A product lists its pairs by the first grouping's order, and then by the second's.
@@ -117,9 +147,9 @@ On a million customers, a plan took about as long as `fewest_moves`, and up to 0
 ## What's only tested
 - **That `fewest_moves` always finds an answer, and how soon.** It's compared with a search of every pairing (up to 12 groups a side, with overlaps of up to 2,000 items), with an assignment solver (up to 80 groups a side), and with known answers on a million items.
 - **That `plan_to` always finds an answer, and how soon.** Its length is compared with the model's on every two groupings of up to five items, with every list of items that must stay for up to four, and on generated ones of up to 24.
-- **Which spare name a new group takes, the order of a plan's groups, that a tie is always settled alike, and `==` on plans.** The first three are checked on those same plans, and the last has example tests.
+- **Which spare name a new group takes, the order of a plan's groups, that a tie is always settled alike, and `==` on plans.** The first three are checked on those same plans, and the last has example tests. Spare names beside wanted ones are compared with a model on groupings of up to four items, and on generated ones of up to 24.
 - **The value of `variation_of_information`.** The overlaps between groups that it starts from are proved exact, and its floating-point arithmetic is compared with the model's, and with the entropies of uneven overlaps of up to 70,000 items.
 - **The order of what `changes_to` lists,** which is compared with the model's.
 - **The printed text, and that a product's limit is 2^32 - 1 items,** which have example tests.
 
-The model is a slow, plain version in tests/. The comparisons and distances are checked against it on every two groupings of up to five items and on generated ones of up to 24, and the order of listings on generated ones. test/large.stet runs the main operations on a million items, and test/shapes.stet limits the times of all but the product and plans on six shapes of that size. test/plans.stet does both for plans, stages and names, on four shapes.
+The model is a slow, plain version in tests/. The comparisons and distances are checked against it on every two groupings of up to five items and on generated ones of up to 24, and the order of listings on generated ones. test/large.stet runs the main operations on a million items, and test/shapes.stet limits the times of all but the product and plans on six shapes of that size. test/plans.stet does both for plans, stages and names, on four shapes, and test/wanted.stet for wanted names.
