@@ -223,12 +223,6 @@ fn fill_gaps(numbers: [Size?], start: Size) -> List<Size> {
       if numbers[i] is some(given) { filled[i] == given } else { start <= filled[i] < next }
     }
 
-    invariant every j in 0..done {
-      every i in 0..j {
-        if numbers[i] is none and numbers[j] is none { filled[i] < filled[j] }
-      }
-    }
-
     filled.push(number else next)
     if number is none { next += 1 }
   }

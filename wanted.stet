@@ -43,7 +43,6 @@ fn Plan.choices<T: Key + Copy + Owned, Name: Key + Copy>(
 
   var first_rows: List<Size?> = List.filled(@places.count() - @first.group_count(), none)
   for row, place in reverse ends_in {
-    invariant first_rows.size == @places.count() - @first.group_count()
     invariant every new, found in first_rows {
       if found is some(i) {
         row <= i < wanted.size and ends_in[i] == @first.group_count() + new

@@ -74,8 +74,6 @@ proof fn choices_decide<T: Key + Copy + Owned, Name: Key + Copy>(
         and made.row == i
     }
   }
-
-  places_tell_groups(plan)
 }
 
 // The new groups that `give_wanted` leaves without a name are those with no wanted row.
@@ -93,18 +91,12 @@ proof fn counts_the_unnamed<T: Key + Copy + Owned, Name: Key + Copy>(
   claim given.count(at => at is none)
     == plan.new_groups().count(group => not plan.has_a_row(wanted, group))
 
-  places_tell_groups(plan)
   groups = plan.new_groups()
-  prove groups.size == given.size
   prove every new, group in groups {
     (given[new] is none) == not plan.has_a_row(wanted, group)
   } by {
     anchor = plan.first.members.key_at(plan.places.anchors[plan.first.group_count() + new])
     prove plan.second.group_index(anchor) == group
-    prove plan.place_of(anchor) == plan.first.group_count() + new
-    prove every item: T {
-      plan.second.together(anchor, item) == (plan.second.group_index(item) == group)
-    }
   }
 }
 
@@ -129,8 +121,11 @@ proof fn given_names_are_free<T: Key + Copy + Owned, Name: Key + Copy>(
 
   claim plan.can_grant(rows, wanted)
 
+  // The proof is found without these steps, but only by a long search.
   places_tell_groups(plan)
   deciding = plan.deciding_rows(wanted)
+
+  // A staying item's name is at the position of a group that lasts, and no wanted name is.
   prove every row in rows {
     if plan.stays(row.0) {
       names.position(row.1) is some(at) and at < plan.first.group_count() and plan.places.lasts(at)
@@ -143,6 +138,7 @@ proof fn given_names_are_free<T: Key + Copy + Owned, Name: Key + Copy>(
       and (at >= plan.first.group_count() or not plan.places.lasts(at))
   }
 
+  // Equal names have one position, which is only given to one group.
   prove every a in deciding {
     every b in deciding {
       if a.1 == b.1 { plan.place_of(a.0) == plan.place_of(b.0) }
