@@ -110,7 +110,7 @@ fn main() {
 }
 ```
 
-A new group takes the name in the first wanted row that has one of its items, and its later rows are ignored. So are the rows for a group that carries on, which is why Ann and Bo are still north. The new groups that are left take spare names in order, skipping those that other groups take.
+A new group takes the name in the first wanted row that has one of its items, and its later rows are ignored. So are the rows for a group that carries on, which is why Ann and Bo are still north. The new groups that are left take spare names in order, skipping those that other groups take. With no wanted rows, it's the same as `names`.
 
 It fails as `names` does, or with `CantName` if a wanted row's item is `:unknown`, or if a new group's name is `:taken`. A name is taken if a group that carries on has it, or if another new group wants it too. The name of a group that closes is free. `CantName` comes after `WrongRows`, and before `TooFewNames`.
 
@@ -132,7 +132,7 @@ With a wanted name for each of a million items, it took 1.3 to about 2 times as 
 - A stage has the first grouping's items in its order. Two that weren't listed are together as in the first, and two that were are together as in the second. A listed one is with one that wasn't exactly when the second's group for it is what the other's group carries on as.
 - After `names`, two items have the same name exactly when the second grouping has them together, and an item's name changes exactly when it moves. The named moves are the plan's, each with its item's old and new name.
 - `names` refuses rows exactly when they don't describe the first grouping, with an item or a pair that shows it. Otherwise it only refuses if there are too few usable spare names, and says exactly how many more are needed.
-- After `names_with_wanted`, each new group that has a wanted row has the name in its first one. All that's said above of the names and moves after `names` still holds, so wanted names never change who moves, or the name of a group that carries on. `names` is this call with nothing wanted.
+- After `names_with_wanted`, each new group that has a wanted row has the name in its first one. All that's said above of the names and moves after `names` still holds, so wanted names never change who moves, or the name of a group that carries on.
 - `names_with_wanted` refuses rows as `names` does. Otherwise it refuses the wanted names exactly when one is for an unknown item or would give two groups the same name, with an item or a pair that shows it. Otherwise it only refuses if the new groups with no wanted row have too few usable spare names, and says exactly how many more are needed.
 - All nine calls that need the same items fail with `DifferentItems` exactly when the items differ. The item that's named is really in just the grouping that it's said to be in.
 - `singletons`, `one_group`, `restricted_to` and `product` have the items and pairs described above. A product is only refused if it's over the limit, and the refusal has both groupings' sizes.
