@@ -152,4 +152,4 @@ With a wanted name for each of a million items, it took 1.3 to about 2 times as 
 - **The order of what `changes_to` lists,** which is compared with the model's.
 - **The printed text, and that a product's limit is 2^32 - 1 items,** which have example tests.
 
-The model is a slow, plain version in tests/. The comparisons and distances are checked against it on every two groupings of up to five items and on generated ones of up to 24, and the order of listings on generated ones. test/large.stet runs the main operations on a million items, and test/shapes.stet limits the times of all but the product and plans on six shapes of that size. test/plans.stet does both for plans, stages and names, on four shapes, and test/wanted.stet for wanted names.
+The model is a slow, plain version in tests/. The comparisons and distances are checked against it on every two groupings of up to five items and on generated ones of up to 24, and the order of listings on generated ones. test/large.stet runs the main operations on a million items, and test/shapes.stet limits the times of all but the product and plans on six shapes of that size. test/wanted.stet does both for wanted names, and slow/plans.stet for plans, stages and names, on four shapes. That one takes about a minute, so it's run by hand: `stet build slow/plans.stet -o tmp/plans && tmp/plans`.
