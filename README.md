@@ -48,7 +48,7 @@ The calls below need two groupings of the same items. Otherwise they fail with `
 | `a.plan_to(b)`, `a.plan_to(b, must_stay)` | A plan that says who moves where (see below). |
 | `a.variation_of_information(b)` | A distance in bits, from 0 to log2 of the number of items. |
 
-Lookups take constant time. The rest take time roughly in proportion to the items (for a product, the result's), which was 0.1 to 2 seconds for a million. The exceptions are `fewest_moves` and `plan_to`, which have to search. On a million items they took under half a second when the groupings mostly agreed, and up to 3 seconds on long chains of overlapping groups and on unrelated random groupings.
+Lookups take constant time. The rest take time roughly in proportion to the items (for a product, the result's), which was 0.1 to 2 seconds for a million. The exceptions are `fewest_moves` and `plan_to`, which have to search. On a million items they took under half a second when the groupings mostly agreed, and up to 3 seconds on long chains of overlapping groups and on unrelated random groupings. The slowest shape found so far, a contrived one, took 13 seconds.
 
 **A product can take a lot of memory.** It's built in full, at about 200 bytes a pair with short texts. So 2,000 by 2,000 items take about 800 MB, and 20,000 by 20,000 would need about 80 GB. Memory runs out long before a product is refused with `ProductTooLarge`, at 2^32 pairs, so check `a.size() * b.size()` first.
 
@@ -110,11 +110,11 @@ fn main() {
 }
 ```
 
-A new group takes the name in the first wanted row that has one of its items, and its later rows are ignored. So are the rows for a group that carries on, which is why Ann and Bo are still north. The new groups that are left take spare names in order, skipping those that other groups take. With no wanted rows, it's the same as `names`.
+A new group takes the name in the first wanted row that has one of its items, and its later rows are ignored. So are the rows for a group that carries on, which is why Ann and Bo are still north. The new groups that are left take spare names in order. They skip any that another group takes or that the first grouping's rows use, even for a group that closes. With no wanted rows, it's the same as `names`.
 
-It fails as `names` does, or with `CantName` if a wanted row's item is `:unknown`, or if a new group's name is `:taken`. A name is taken if a group that carries on has it, or if another new group wants it too. The name of a group that closes is free. `CantName` comes after `WrongRows`, and before `TooFewNames`.
+It fails as `names` does, or with `CantName` if a wanted row's item is `:unknown`, or if a new group's name is `:taken`. A name is taken if a group that carries on has it, or if another new group wants it too. The name of a group that closes may be wanted, and partway through the plan both groups may then go by it. `CantName` comes after `WrongRows`, and before `TooFewNames`.
 
-With a wanted name for each of a million items, it took 1.3 to about 2 times as long as `names`.
+With a wanted name for each of a million items, it took 1.2 to about 2 times as long as `names` with both tables in the same order or both shuffled, and up to 4 times with only the wanted rows shuffled.
 
 ## What's proved
 - `of` and `of_labels` keep exactly the items given, together exactly as given, and only refuse an item that's in two groups. `groups()` lists each item once, and no empty group.
@@ -126,17 +126,23 @@ With a wanted name for each of a million items, it took 1.3 to about 2 times as 
 - `disputed_pairs` and `pair_counts` equal what you'd get by looking at every pair.
 - The count from `fewest_moves` is checked on every call, and one that passes is proved right: with that many items left out, the groupings can agree on all the rest, and with fewer they can't. The search itself isn't proved, so a bug in it would panic or hang, and never give a wrong count.
 - `changes_to` reports each group of either grouping whole and exactly once. Each change has the same items before and after, and no part of it could be settled alone. It's unchanged if no items were parted or joined, split if some were only parted, merged if some were only joined, and tangled if both happened.
-- A plan comes from that same search and check, which also checks that no listed item moves. One that passes is proved right: carrying out all its moves gives the second grouping, no listed item moves, and no such plan is shorter. With none listed, it has as many moves as `fewest_moves` counts.
-- A plan lists each item that doesn't stay once, in the first grouping's order, with its two groups. The groups that carry on are those that some item stays in, paired one to one, and the rest are listed once each as closed or new.
-- Between groupings of the same items, a plan is only refused for a listed item that they don't have or, if there's none, for two listed items that are together in one and apart in the other.
-- A stage has the first grouping's items in its order. Two that weren't listed are together as in the first, and two that were are together as in the second. A listed one is with one that wasn't exactly when the second's group for it is what the other's group carries on as.
-- After `names`, two items have the same name exactly when the second grouping has them together, and an item's name changes exactly when it moves. The named moves are the plan's, each with its item's old and new name.
-- `names` refuses rows exactly when they don't describe the first grouping, with an item or a pair that shows it. Otherwise it only refuses if there are too few usable spare names, and says exactly how many more are needed.
-- After `names_with_wanted`, each new group that has a wanted row has the name in its first one. All that's said above of the names and moves after `names` still holds, so wanted names never change who moves, or the name of a group that carries on.
-- `names_with_wanted` refuses rows as `names` does. Otherwise it refuses the wanted names exactly when one is for an unknown item or would give two groups the same name, with an item or a pair that shows it. Otherwise it only refuses if the new groups with no wanted row have too few usable spare names, and says exactly how many more are needed.
 - All nine calls that need the same items fail with `DifferentItems` exactly when the items differ. The item that's named is really in just the grouping that it's said to be in.
 - `singletons`, `one_group`, `restricted_to` and `product` have the items and pairs described above. A product is only refused if it's over the limit, and the refusal has both groupings' sizes.
 - Items are listed in the order in which they were first given, and groups in that of their first items. A refinement, a coarsening and a restriction keep the first grouping's order. A product lists its pairs by the first grouping's order, and then by the second's.
+
+### Of plans
+- A plan comes from the same search as `fewest_moves`, and is checked on every call too. One that passes is proved right: carrying out all its moves gives the second grouping, no item that must stay moves, and no such plan is shorter. If none must stay, it has as many moves as `fewest_moves` counts.
+- A plan lists each item that moves once, in the first grouping's order, with the groups that it leaves and joins. The groups that carry on are those that some item stays in, paired one to one, and the rest are listed once each as closed or new.
+- Between groupings of the same items, a plan is only refused over the items that must stay. The refusal names one that the groupings don't have or, if there's none, two that are together in one grouping and apart in the other.
+- A stage has the first grouping's items in its order. The items that you give to `stage` are in the groups that they end up in, and the rest are still in those that they started in.
+
+### Of names
+These hold for both `names` and `names_with_wanted`.
+- After the whole plan, two items have the same name exactly when the second grouping has them together, and an item's name changes exactly when it moves. So wanted names never change who moves, or the name of a group that carries on.
+- The named moves are the plan's, each with its item's old and new name.
+- A new group that has a wanted row takes the name in its first one. Any other new group takes a spare name, but that's only tested.
+- The rows are refused exactly when they don't describe the first grouping. If they do, the wanted rows are refused exactly when one is for an unknown item, or two groups would end up with the same name. Each refusal names an item or a pair that shows it.
+- The only other refusal is for too few spare names, and it says exactly how many more are needed. A repeated spare name counts once. One that the rows use, or that a new group takes as its wanted name, doesn't count.
 
 ### Where the proofs stop
 - The code is generic, and each proof is checked for Text or Int items and names.
@@ -147,7 +153,8 @@ With a wanted name for each of a million items, it took 1.3 to about 2 times as 
 ## What's only tested
 - **That `fewest_moves` always finds an answer, and how soon.** It's compared with a search of every pairing (up to 12 groups a side, with overlaps of up to 2,000 items), with an assignment solver (up to 80 groups a side), and with known answers on a million items.
 - **That `plan_to` always finds an answer, and how soon.** Its length is compared with the model's on every two groupings of up to five items, with every list of items that must stay for up to four, and on generated ones of up to 24.
-- **Which spare name a new group takes, the order of a plan's groups, that a tie is always settled alike, and `==` on plans.** The first three are checked on those same plans, and the last has example tests. Spare names beside wanted ones are compared with a model on groupings of up to four items, and on generated ones of up to 24.
+- **That a new group with no wanted row takes a spare name, and which one.** The proofs alone would let it take any name that no other group ends up with, even a closing group's. It's checked on those same plans. Spare names beside wanted ones are compared with a model on groupings of up to four items, and on generated ones of up to 24.
+- **The order of a plan's groups, that a tie is always settled alike, and `==` on plans.** The first two are checked on the same plans as the length, and the last has example tests.
 - **The value of `variation_of_information`.** The overlaps between groups that it starts from are proved exact, and its floating-point arithmetic is compared with the model's, and with the entropies of uneven overlaps of up to 70,000 items.
 - **The order of what `changes_to` lists,** which is compared with the model's.
 - **The printed text, and that a product's limit is 2^32 - 1 items,** which have example tests.
