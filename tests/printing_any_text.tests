@@ -1,0 +1,82 @@
+// Puts awkward text in every place where a move or a refusal shows an item or a name.
+import groupings { CantName, CantStay, DifferentItems, Grouping, InTwoGroups, Move, WrongRows }
+
+// All that Unicode says must end a line.
+const line_breaks: List<Char> = ['\n', '\x0b', '\x0c', '\r', '\u{85}', '\u{2028}', '\u{2029}']
+
+const awkward: List<Char> = line_breaks
+  + ['\t', '\0', '\x1b', '\x7f', '\u{9f}', ' ', '\u{a0}', '\u{3000}', '\u{200f}']
+  + ['"', '\\', '\'', '[', ']', 'n', 'ë']
+
+// Positions in `awkward`.
+type Picks = List<Pick>
+type Pick = Int where 0 <= it < 23
+
+expect awkward.size == 23
+
+fn text_of(picks: Picks) -> Text { picks.map(pick => "{awkward[pick]}").join("") }
+
+test "each move and each refusal is one line" (picks: Picks, any_text: Text) {
+  expect_one_line_each(text_of(picks))
+  expect_one_line_each(any_text)
+}
+
+test "that holds for each awkward character, wherever it is" {
+  for character in awkward {
+    for text in ["{character}", "{character}a", "a{character}", "a{character}b"] {
+      expect_one_line_each(text)
+    }
+  }
+}
+
+fn expect_one_line_each(text: Text) {
+  for line in single_lines(text) { expect count_lines(line) == 1 }
+  for (lines, move_count) in printed_plans(text) { expect count_lines(lines) == move_count }
+}
+
+fn count_lines(text: Str) -> Int { 1 + text.char_list().count(c => line_breaks.has(c)) }
+
+// A move by itself, and each refusal that names an item, with the text in each place in turn.
+fn single_lines(text: Text) -> List<Text> {
+  var lines: List<Text> = [
+    "{Move { item: text, from: 0, to: 1 }}",
+    "{InTwoGroups { item: text }}",
+    "{DifferentItems.only_in_first(text)}",
+    "{DifferentItems.only_in_second(text)}",
+    "{CantStay.unknown(text)}",
+    "{WrongRows.unknown(text)}",
+    "{WrongRows.missing(text)}",
+    "{WrongRows.two_names(text)}",
+    "{CantName.unknown(text)}",
+  ]
+
+  pairs: List<(Text, Text)> = [(text, "other"), ("other", text)]
+  for (a, b) in pairs {
+    lines.push("{CantStay.parted(a, b)}")
+    lines.push("{CantStay.joined(a, b)}")
+    lines.push("{WrongRows.parted(a, b)}")
+    lines.push("{WrongRows.joined(a, b)}")
+    lines.push("{CantName.taken(a, b)}")
+  }
+
+  lines
+}
+
+// Plans and their names, each with its number of moves. Between them, the text is an item that
+// moves, the item that each kind of group is called after, an old name and a new name.
+fn printed_plans(text: Text) -> List<(Text, Int)> {
+  var printed = List<(Text, Int)>()
+  for place in 0..5 {
+    // Items 0 and 2 stay, item 1 starts a new group, and items 3 and 4 leave one that closes.
+    items = List.filled_by(5, at => if at == place { copy text } else { "item {at}" })
+    names = List.filled_by(4, at => if at == place { copy text } else { "name {at}" })
+    rows = List.filled_by(5, at => (copy items[at], copy names[[0, 0, 1, 2, 2][at]]))
+    second =
+      Grouping<Text>.of_labels(List.filled_by(5, at => (copy items[at], [0, 1, 2, 2, 0][at])))
+    plan = Grouping<Text>.of_labels(rows).plan_to(second, [items[0], items[2]])
+    printed.push(("{plan}", 3))
+    printed.push(("{plan.names(rows, names[3..])}", 3))
+  }
+
+  printed
+}
