@@ -2,6 +2,7 @@
 
 ## Open questions about the spec
 - **What should happen when a new group is wanted under a name that another group ends up with?** The ticket says that a new group takes its wanted name, but two groups with one name would break rule 11. That happens if the name belongs to a group that carries on, or if two new groups want it. For now it's refused, naming an item of each group. The other choice is to give the group a spare name, but then a wish would be dropped unseen.
+- **Should U+0085, U+2028 and U+2029 be escaped in moves and refusals?** The ticket asks for a grouping's escapes, and for one line whatever the text. A grouping leaves those three line breaks as they are, and some viewers start a new line at them. For now one line wins, and they're shown as `\u{85}`, `\u{2028}` and `\u{2029}`.
 
 ## Rules that must always hold
 1. Every item that I put in is in exactly one group, and no group is empty.
@@ -17,6 +18,8 @@
 11. After a plan, two items have the same name exactly when the second grouping has them together, and an item's name changes exactly when it moves.
 12. Wanted names never change who moves, or the name of a group that carries on.
 13. With no wanted names, every answer is the same as from `names`.
+14. A printed plan, or its names, has exactly one line for each move, and a refusal is one line, whatever the items and names are.
+15. In moves and refusals, two different texts are never shown as the same characters.
 
 ## Other rules that a user would notice
 - An empty list given to `of` adds no group. An item that's repeated within one group counts once.

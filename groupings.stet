@@ -9,6 +9,7 @@ import math
 import ./matching
 import ./numbering { Numbering }
 import ./places { Places }
+import ./printing { shown }
 
 // A Set holds no more than this.
 const max_items = (1 << 32) - 1
@@ -22,7 +23,7 @@ pub type Grouping<T: Key + Copy + Owned> { members: Frozen<Set<T>>, numbering: N
 pub data InTwoGroups<T: Owned> { item: T }
 
 InTwoGroups<T: Shown> is Shown {
-  fn text(self) -> Text { "{@item} is in two groups" }
+  fn text(self) -> Text { "{shown(@item)} is in two groups" }
 }
 
 // Makes a grouping from rows of an item and the name of its group. The names aren't kept. An item
@@ -252,8 +253,8 @@ pub type DifferentItems<T: Owned> = only_in_first(T) | only_in_second(T)
 DifferentItems<T: Shown> is Shown {
   fn text(self) -> Text {
     match self {
-      :only_in_first(item) => "{item} is only in the first grouping"
-      :only_in_second(item) => "{item} is only in the second grouping"
+      :only_in_first(item) => "{shown(item)} is only in the first grouping"
+      :only_in_second(item) => "{shown(item)} is only in the second grouping"
     }
   }
 }

@@ -14,7 +14,7 @@ Names<T: Shown, Name: Shown> is Shown {
 pub data NamedMove<T: Owned, Name> { item: T, from: Name, to: Name }
 
 NamedMove<T: Shown, Name: Shown> is Shown {
-  fn text(self) -> Text { "{@item} moves from {@from} to {@to}" }
+  fn text(self) -> Text { "{shown(@item)} moves from {shown(@from)} to {shown(@to)}" }
 }
 
 // Why some rows don't describe a plan's first grouping. Two items that are `parted` are together
@@ -24,11 +24,13 @@ pub type WrongRows<T: Owned> = unknown(T) | missing(T) | two_names(T) | parted(T
 WrongRows<T: Shown> is Shown {
   fn text(self) -> Text {
     match self {
-      :unknown(item) => "{item} has a row, but isn't in the first grouping"
-      :missing(item) => "{item} has no row"
-      :two_names(item) => "{item} has two names"
-      :parted(a, b) => "{a} and {b} have different names, but are together in the first grouping"
-      :joined(a, b) => "{a} and {b} have the same name, but are apart in the first grouping"
+      :unknown(item) => "{shown(item)} has a row, but isn't in the first grouping"
+      :missing(item) => "{shown(item)} has no row"
+      :two_names(item) => "{shown(item)} has two names"
+      :parted(a, b) =>
+        "{shown(a)} and {shown(b)} have different names, but are together in the first grouping"
+      :joined(a, b) =>
+        "{shown(a)} and {shown(b)} have the same name, but are apart in the first grouping"
     }
   }
 }

@@ -27,7 +27,7 @@ pub data Move<T: Owned> { item: T, from: Size, to: Size }
 
 Move<T: Shown> is Shown {
   fn text(self) -> Text {
-    "{@item} moves from the first's group {@from} to the second's group {@to}"
+    "{shown(@item)} moves from the first's group {@from} to the second's group {@to}"
   }
 }
 
@@ -38,9 +38,11 @@ pub type CantStay<T: Owned> = unknown(T) | parted(T, T) | joined(T, T)
 CantStay<T: Shown> is Shown {
   fn text(self) -> Text {
     match self {
-      :unknown(item) => "{item} must stay, but isn't in the groupings"
-      :parted(a, b) => "{a} and {b} can't both stay, as only the first grouping has them together"
-      :joined(a, b) => "{a} and {b} can't both stay, as only the second grouping has them together"
+      :unknown(item) => "{shown(item)} must stay, but isn't in the groupings"
+      :parted(a, b) =>
+        "{shown(a)} and {shown(b)} can't both stay, as only the first grouping has them together"
+      :joined(a, b) =>
+        "{shown(a)} and {shown(b)} can't both stay, as only the second grouping has them together"
     }
   }
 }
@@ -228,7 +230,7 @@ Plan<T: Shown> is Shown {
   fn text(self) -> Text {
     lines = @moving_positions().map(at => {
       (from, to) = (@first.numbering.group_at[at], @places.ends_in[at])
-      "{@first.members.key_at(at)} moves from {@describe(from)} to {@describe(to)}"
+      "{shown(@first.members.key_at(at))} moves from {@describe(from)} to {@describe(to)}"
     })
 
     lines.join("\n")
@@ -247,7 +249,7 @@ Plan<T> is Equal {
 // Groups have no names, so each is called after one item. In a group that carries on, that's an
 // item that stays, so the words are true at every stage.
 fn Plan.describe<T: Key + Copy + Owned + Shown>(self, place: Size) -> Text {
-  item = @first.members.key_at(@places.anchors[place])
+  item = shown(@first.members.key_at(@places.anchors[place]))
   if place >= @first.group_count() { return "{item}'s new group" }
   if @places.lasts(place) { "{item}'s group" } else { "{item}'s old group" }
 }

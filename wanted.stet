@@ -9,8 +9,9 @@ pub type CantName<T: Owned> = unknown(T) | taken(T, T)
 CantName<T: Shown> is Shown {
   fn text(self) -> Text {
     match self {
-      :unknown(item) => "{item} has a wanted name, but isn't in the groupings"
-      :taken(a, b) => "the name wanted for {a} is taken by the group that {b} ends up in"
+      :unknown(item) => "{shown(item)} has a wanted name, but isn't in the groupings"
+      :taken(a, b) =>
+        "the name wanted for {shown(a)} is taken by the group that {shown(b)} ends up in"
     }
   }
 }

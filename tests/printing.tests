@@ -65,3 +65,13 @@ fn first_stays<T: Key + Copy + Owned>(first: T, second: T) -> Plan<T> {
   items: List<T> = [first, second]
   Grouping.one_group(items).plan_to(Grouping.singletons(items), items[..1])
 }
+
+test "a line break that a grouping leaves as it is gets an escape too" {
+  expect moving_cy_to("a\u{85}b\u{2028}c\u{2029}d")
+    == `Cy moves from north to "a\u{85}b\u{2028}c\u{2029}d"`
+}
+
+test "a name can't pass for the quoted form of another" {
+  expect moving_cy_to(`"east\nwing"`) == `Cy moves from north to "\"east\\nwing\""`
+  expect moving_cy_to(`east\nwing`) == `Cy moves from north to east\nwing`
+}
