@@ -1,5 +1,5 @@
 // Examples of how moves and refusals show an item or a name.
-import groupings { Grouping, NamedMove, Plan }
+import groupings { CantStay, Grouping, NamedMove, Plan }
 
 const care_of = "c/o Cy\nAnn"
 
@@ -18,7 +18,7 @@ fn moving_cy_to(name: Str) -> Text {
 }
 
 // What a call's refusal prints.
-pub fn refusal<R, E: Shown>(call: fn() -> R fails E) -> Text {
+fn refusal<R, E: Shown>(call: fn() -> R fails E) -> Text {
   _ = call() catch e { return "{e}" }
   panic("the call wasn't refused")
 }
@@ -74,4 +74,32 @@ test "a line break that a grouping leaves as it is gets an escape too" {
 test "a name can't pass for the quoted form of another" {
   expect moving_cy_to(`"east\nwing"`) == `Cy moves from north to "\"east\\nwing\""`
   expect moving_cy_to(`east\nwing`) == `Cy moves from north to east\nwing`
+}
+
+test "a refusal shows a blank item" {
+  (ours, theirs) = (Grouping<Text>.of([["Ann", "Bo"]]), Grouping<Text>.of([["Ann", "Bo", ""]]))
+  expect refusal(() => ours.subdivides(theirs)) == `"" is only in the second grouping`
+  expect refusal(() => Grouping<Text>.of([[""], ["Ann", ""]])) == `"" is in two groups`
+}
+
+test "a move shows a blank name" { expect moving_cy_to("") == `Cy moves from north to ""` }
+
+test "a refusal shows a stray space" {
+  expect refusal(() => plan_keeping("Ann ")) == `"Ann " must stay, but isn't in the groupings`
+  expect plan_keeping("Ann ") fails CantStay.unknown("Ann ")
+  expect refusal(() => plan_moving("Cy").names_with_wanted(all_north("Cy"), [("Cy ", "east")]))
+    == `"Cy " has a wanted name, but isn't in the groupings`
+}
+
+test "an item's own quotes are only escaped if it begins with one" {
+  expect refusal(() => plan_keeping(`"Ann "`)) == `"\"Ann \"" must stay, but isn't in the groupings`
+
+  item = each("O'Brien", "Zoë", `Jo "JJ" Lee`)
+  expect refusal(() => plan_keeping(item)) == "{item} must stay, but isn't in the groupings"
+}
+
+// A plan from [Ann Bo] to itself.
+fn plan_keeping(item: Str) -> Plan<Text> {
+  grouping = Grouping<Text>.of([["Ann", "Bo"]])
+  grouping.plan_to(grouping, ["{item}"])
 }
