@@ -1,5 +1,6 @@
 // Puts awkward text in every place where a move or a refusal shows an item or a name.
 import groupings { CantName, CantStay, DifferentItems, Grouping, InTwoGroups, Move, WrongRows }
+import unicode
 
 // All that Unicode says must end a line.
 const line_breaks: List<Char> = ['\n', '\x0b', '\x0c', '\r', '\u{85}', '\u{2028}', '\u{2029}']
@@ -16,18 +17,63 @@ expect awkward.size == 23
 
 fn text_of(picks: Picks) -> Text { picks.map(pick => "{awkward[pick]}").join("") }
 
-test "each move and each refusal is one line" (picks: Picks, any_text: Text) {
-  expect_one_line_each(text_of(picks))
-  expect_one_line_each(any_text)
+test "each move and refusal is one line that can be read back" (picks: Picks, any_text: Text) {
+  check_all(text_of(picks))
+  check_all(any_text)
 }
 
-test "that holds for each awkward character, wherever it is" {
+test "that holds for the empty text, and each awkward character wherever it is" {
+  check_all("")
   for character in awkward {
-    for text in ["{character}", "{character}a", "a{character}", "a{character}b"] {
-      expect_one_line_each(text)
-    }
+    for text in ["{character}", "{character}a", "a{character}", "a{character}b"] { check_all(text) }
   }
 }
+
+fn check_all(text: Text) {
+  expect_one_line_each(text)
+
+  // If the text can be read back, then no other text is shown as the same characters.
+  shown = shown_as(text)
+  expect read_back(shown) == text
+  expect all_printed(text) == all_printed("#").map(lines => lines.replace("#", shown))
+}
+
+fn shown_as(text: Text) -> Text { "{WrongRows.missing(text)}".trim_suffix(" has no row") }
+
+// The text that a reader takes this to stand for. Outside quotes, they can't see white space at
+// either end, or that there's an item at all if it's blank.
+fn read_back(shown: Str) -> Text? {
+  var rest = shown.strip_prefix("\"") else {
+    return if unicode.trim(shown).is_empty() { none } else { "{unicode.trim(shown)}" }
+  }
+
+  var text = ""
+  while rest != "\"" {
+    (character, size) = try first_character(rest)
+    text.push_char(character)
+    rest = rest[size..]
+  }
+
+  text
+}
+
+// The character that some quoted text starts with, and how many bytes it's written in.
+fn first_character(text: Str) -> (Char, Int)? {
+  match text.bytes {
+    ['"', ..] => none
+    ['\\', 'n', ..] => ('\n', 2)
+    ['\\', '"' | '\\', ..] => (Char(text[1]), 2)
+    ['\\', 'x', ..] => (try from_hex(text[2..4]), 4)
+    ['\\', 'u', ..] => {
+      end = try text.find('}')
+      (try from_hex(text[3..end]), end + 1)
+    }
+    ['\\', ..] => none
+    else => try text.bytes.decode_char(0)
+  }
+}
+
+fn from_hex(digits: Str) -> Char? { Char.of(u32(try digits.parse_digits(16))) }
 
 fn expect_one_line_each(text: Text) {
   for line in single_lines(text) { expect count_lines(line) == 1 }
@@ -35,6 +81,10 @@ fn expect_one_line_each(text: Text) {
 }
 
 fn count_lines(text: Str) -> Int { 1 + text.char_list().count(c => line_breaks.has(c)) }
+
+fn all_printed(text: Text) -> List<Text> {
+  single_lines(text) + printed_plans(text).map(((lines, _)) => lines)
+}
 
 // A move by itself, and each refusal that names an item, with the text in each place in turn.
 fn single_lines(text: Text) -> List<Text> {
