@@ -35,6 +35,7 @@
 - Where plans tie, any may be given, but the same input always gives the same one. The order and repeats of the items that must stay make no difference to it.
 - A plan's lists follow the first grouping's order, with new groups in the order in which moves first reach them.
 - A plan prints one line for each move and nothing else, so one with no moves prints as empty text. A line calls a group that carries on after the first item that stays in it, and a closing or a new one after its first item. The result of `names` prints the same lines with the names, and not its rows.
+- In deciding what to quote, white space and control characters are Unicode's. So a zero-width space or a mark of text direction doesn't call for quotes.
 - Two plans are equal if their groupings are equal and the same items move.
 - A plan is refused first for different items, then for a listed item that the groupings don't have, and then for two listed items that can't both stay.
 - In a stage, items that join the same new group are together, and a closing group lasts until its last item leaves. Listed items that have no move, or are unknown, are ignored.

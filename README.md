@@ -116,6 +116,14 @@ It fails as `names` does, or with `CantName` if a wanted row's item is `:unknown
 
 With a wanted name for each of a million items, it took 1.2 to about 2 times as long as `names` with both tables in the same order or both shuffled, and up to 4 times with only the wanted rows shuffled.
 
+## How items and names are printed
+A plan, or its names, prints one line for each move, and a refusal is one line. In both, an item or a name of any type is put in double quotes, with escapes as in a printed grouping, if its printed text:
+- is empty, or begins with a double quote,
+- begins or ends with white space, including a no-break space, or
+- has a line break, a tab or another control character.
+
+So you'll read `"c/o Cy\nAnn" moves from north to east` and `"Ann " must stay, but isn't in the groupings`, while `O'Brien` and `Jo "JJ" Lee` are shown just so. The values that moves and refusals hold are as you gave them.
+
 ## What's proved
 - `of` and `of_labels` keep exactly the items given, together exactly as given, and only refuse an item that's in two groups. `groups()` lists each item once, and no empty group.
 - `by_key` keeps exactly the items given, together exactly when their keys are equal. It calls the key once for each distinct item, and only fails if the key does.
@@ -157,6 +165,7 @@ These hold for both `names` and `names_with_wanted`.
 - **The order of a plan's groups, that a tie is always settled alike, and `==` on plans.** The first two are checked on the same plans as the length, and the last has example tests.
 - **The value of `variation_of_information`.** The overlaps between groups that it starts from are proved exact, and its floating-point arithmetic is compared with the model's, and with the entropies of uneven overlaps of up to 70,000 items.
 - **The order of what `changes_to` lists,** which is compared with the model's.
-- **The printed text, and that a product's limit is 2^32 - 1 items,** which have example tests.
+- **That each move and refusal is one line, and that two different texts are never shown alike.** Generated awkward text is put in every place that shows an item or a name, and read back. Which text is quoted is checked for each character up to U+30FF.
+- **The rest of the printed text, and that a product's limit is 2^32 - 1 items,** which have example tests.
 
 The model is a slow, plain version in tests/. The comparisons and distances are checked against it on every two groupings of up to five items and on generated ones of up to 24, and the order of listings on generated ones. test/large.stet runs the main operations on a million items, and test/shapes.stet limits the times of all but the product and plans on six shapes of that size. test/wanted.stet does both for wanted names, and slow/plans.stet for plans, stages and names, on four shapes. That one takes about a minute, so it's run by hand: `stet build slow/plans.stet -o tmp/plans && tmp/plans`.

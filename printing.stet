@@ -1,5 +1,7 @@
 // How moves and refusals show a caller's items and names.
 
+import unicode
+
 // The value's printed text, in double quotes and with escapes if it could mislead without them.
 pub fn shown<T: Shown>(value: T) -> Text {
   text = "{value}"
@@ -12,7 +14,7 @@ fn needs_quotes(text: Str) -> Bool {
     if is_control_or_break(character) { return true }
   }
 
-  text.starts_with("\"")
+  text.is_empty() or text.starts_with("\"") or unicode.trim(text).size < text.size
 }
 
 fn is_control_or_break(character: Char) -> Bool {

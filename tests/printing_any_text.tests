@@ -29,6 +29,27 @@ test "that holds for the empty text, and each awkward character wherever it is" 
   }
 }
 
+test "only the characters that call for quotes get them, with a grouping's escapes" {
+  set_time_limit(120s)
+  spaces = [0x20, 0xa0, 0x1680, 0x202f, 0x205f, 0x3000] + List.filled_by(11, n => 0x2000 + n)
+
+  // Unicode has no white space or control character after U+3000.
+  for code in List.filled_by(0x3100, n => Int(n)) + [0xfeff, 0x1f600, 0x10fe80, 0x10ffff] {
+    character = Char.of(u32(code)) else panic("none of these is a surrogate")
+    if code is 0x85 | 0x2028 | 0x2029 { continue }  // printing.tests has their own escapes.
+
+    is_control = code < 0x20 or 0x7f <= code < 0xa0
+    for (text, is_quoted) in [
+      ("a{character}b", is_control),
+      ("a{character}", is_control or spaces.has(code)),
+      ("{character}b", is_control or spaces.has(code) or character == '"'),
+    ] {
+      in_grouping = "{Grouping<Text>.one_group([text])}".trim_prefix("[[").trim_suffix("]]")
+      expect shown_as(text) == if is_quoted { in_grouping } else { text }
+    }
+  }
+}
+
 fn check_all(text: Text) {
   expect_one_line_each(text)
 
