@@ -1,0 +1,78 @@
+// Checks that two parts that share no group take about as long together as apart.
+import groupings { Grouping }
+
+const most_times_slower = 2
+
+// Each item's group in the first grouping and in the second.
+type Labels = List<(Int, Int)>
+
+data WrongAnswer { name: Text }
+data TooSlow { name: Text }
+
+fn check(name: Str, is_right: Bool) {
+  if not is_right { fail WrongAnswer { name } }
+}
+
+// The groups overlap as the cells of a triangular grid do. In this order, the search takes many
+// passes to pair them. Its labels are negative, so that they're no other shape's.
+fn hexagon(side: Int) -> Labels {
+  var labels = Labels()
+  for x in 0..2 * side {
+    for y in 0..2 * side {
+      if not (side <= x + y < 3 * side) { continue }
+
+      group = -1 - (x * 2 * side + y)
+      if x + y < 3 * side - 1 { labels.push((group, group)) }
+      if x > 0 { labels.push((group, group + 2 * side)) }
+      if y > 0 { labels.push((group, group + 1)) }
+    }
+  }
+
+  labels.reversed()
+}
+
+fn scattered(size: Size, second_groups: Int) -> Labels {
+  List.filled_by(size, n => (Int(n) / 3, n * n % 999_983 % second_groups))
+}
+
+// Two groupings of the items 0, 1, 2 and so on.
+data Sides { first: Grouping<Int>, second: Grouping<Int> }
+
+fn sides_of(labels: Labels) -> Sides {
+  items = List.filled_by(labels.size, n => Int(n))
+  Sides {
+    first: Grouping.by_key(items, n => labels[n].0),
+    second: Grouping.by_key(items, n => labels[n].1),
+  }
+}
+
+// Returns the answers for the two parts and for the whole, if the whole's came soon enough.
+fn timed_answers<R, E>(name: Str, inputs: [Sides; 3], call: fn(Sides) -> R fails E) -> (R, R, R)
+    fails E | TooSlow {
+  // The scripts run side by side, so a busy spell mustn't decide it.
+  for _ in 0..5 {
+    start = Clock.monotonic()
+    (one, other) = (call(inputs[0]), call(inputs[1]))
+    middle = Clock.monotonic()
+    whole = call(inputs[2])
+    (apart, together) = (middle - start, Clock.monotonic() - middle)
+    Console.print("{name}: {together.ms()} ms together, against {apart.ms()} ms apart")
+    if together <= apart * most_times_slower { return (one, other, whole) }
+  }
+
+  fail TooSlow { name }
+}
+
+fn check_a_million_items() {
+  (slow, rest) = (hexagon(100), scattered(910_300, 200_000))
+  check("the hexagon's size", slow.size == 89_700)
+  inputs = [sides_of(slow), sides_of(rest), sides_of(slow + rest)]
+
+  counts = timed_answers("count", inputs, sides => sides.first.fewest_moves(sides.second))
+  check("the counts", counts == (59_700, 716_991, 776_691))
+
+  lengths = timed_answers("plan", inputs, sides => sides.first.plan_to(sides.second).moves().size)
+  check("the plans' lengths", lengths == counts)
+}
+
+fn main() { check_a_million_items() }
