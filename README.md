@@ -48,7 +48,9 @@ The calls below need two groupings of the same items. Otherwise they fail with `
 | `a.plan_to(b)`, `a.plan_to(b, must_stay)` | A plan that says who moves where (see below). |
 | `a.variation_of_information(b)` | A distance in bits, from 0 to log2 of the number of items. |
 
-Lookups take constant time. The rest take time roughly in proportion to the items (for a product, the result's), which was 0.1 to 2 seconds for a million. The exceptions are `fewest_moves` and `plan_to`, which have to search. On a million items they took under half a second when the groupings mostly agreed, and up to 3 seconds on long chains of overlapping groups and on unrelated random groupings. The slowest shape found so far, a contrived one, took 13 seconds.
+Lookups take constant time. The rest take time roughly in proportion to the items (for a product, the result's), which was 0.1 to 2 seconds for a million. The exceptions are `fewest_moves` and `plan_to`, which have to search. On a million items they took under half a second when the groupings mostly agreed, and up to 3 seconds on long chains of overlapping groups and on unrelated random groupings. Parts that share no group are searched separately, so they take about as long together as apart.
+
+**The search has no fixed time limit, and the order of the items can matter a lot.** A contrived hexagon of overlapping groups, with a million items, took 0.2 seconds in one order and 12 to 18 seconds in the reverse.
 
 **A product can take a lot of memory.** It's built in full, at about 200 bytes a pair with short texts. So 2,000 by 2,000 items take about 800 MB, and 20,000 by 20,000 would need about 80 GB. Memory runs out long before a product is refused with `ProductTooLarge`, at 2^32 pairs, so check `a.size() * b.size()` first.
 
@@ -161,8 +163,9 @@ These hold for both `names` and `names_with_wanted`.
 ## What's only tested
 - **That `fewest_moves` always finds an answer, and how soon.** It's compared with a search of every pairing (up to 12 groups a side, with overlaps of up to 2,000 items), with an assignment solver (up to 80 groups a side), and with known answers on a million items.
 - **That `plan_to` always finds an answer, and how soon.** Its length is compared with the model's on every two groupings of up to five items, with every list of items that must stay for up to four, and on generated ones of up to 24.
+- **That parts that share no group take about as long together as apart.** test/parts.stet puts a slow hexagon before, after and among four other shapes, and allows twice the time.
 - **That a new group with no wanted row takes a spare name, and which one.** The proofs alone would let it take any name that no other group ends up with, even a closing group's. It's checked on those same plans. Spare names beside wanted ones are compared with a model on groupings of up to four items, and on generated ones of up to 24.
-- **The order of a plan's groups, that a tie is always settled alike, and `==` on plans.** The first two are checked on the same plans as the length, and the last has example tests.
+- **The order of a plan's groups, that a tie is always settled alike, and `==` on plans.** The first two are checked on the same plans as the length, and the last has example tests. Which of the tied plans is given is recorded for 500 random pairs of groupings.
 - **The value of `variation_of_information`.** The overlaps between groups that it starts from are proved exact, and its floating-point arithmetic is compared with the model's, and with the entropies of uneven overlaps of up to 70,000 items.
 - **The order of what `changes_to` lists,** which is compared with the model's.
 - **That each move and refusal is one line, and that two different texts are never shown alike.** Generated awkward text is put in every place that shows an item or a name, and read back. Which text is quoted is checked for each character up to U+30FF.

@@ -5,6 +5,7 @@
 // its row's and column's prices together. Only a tight overlap, which equals them, can make a pair.
 // The price of the unpaired rows falls by one at a time, so an overlap is only looked at for as
 // many prices as it has positions, however many different sizes the groups have.
+import graph { UnionFind }
 import ./numbering { Overlap }
 
 // No row or column is in more than one pair.
@@ -15,38 +16,90 @@ pub type Pairing {
   pub readonly column_prices: List<Size>,
 }
 
-// Each row's overlaps, with the largest first.
-type Rows = List<List<Overlap>>
+// Each row's overlaps, with the largest first. They're in one list, since a list for each row would
+// take longer to make than most searches do.
+type Rows { overlaps: List<Overlap>, starts: List<Size> }
+
+fn Rows.new(overlaps: [Overlap], row_count: Size) -> Rows {
+  var starts: List<Size> = List.filled(row_count + 1, 0)
+  for overlap in overlaps { starts[overlap.first + 1] += 1 }
+  for row in 0..row_count { starts[row + 1] += starts[row] }
+
+  var by_row = copy overlaps, next = copy starts
+  for overlap in overlaps {
+    by_row[next[overlap.first]] = overlap
+    next[overlap.first] += 1
+  }
+
+  for row in 0..row_count {
+    by_row[starts[row]..starts[row + 1]].sort_by(overlap => -overlap.size)
+  }
+
+  Rows { overlaps: by_row, starts }
+}
+
+fn Rows.of(self, row: Size) -> [Overlap] { @overlaps[@starts[row]..@starts[row + 1]] }
 
 // A row on a path, and how many of its overlaps have been tried.
 data Step { row: Size, tried: Size = 0 }
 
 pub fn Pairing.best(overlaps: [Overlap], row_count: Size, column_count: Size) -> Pairing {
-  var rows = List.filled(row_count, List<Overlap>())
-  for overlap in overlaps { rows[overlap.first].push(overlap) }
-  for edit row in rows { row.sort_by(overlap => -overlap.size) }
-
+  rows = Rows(overlaps, row_count)
   var pairing = Pairing {
     column_of: List.filled(row_count, none),
     row_of: List.filled(column_count, none),
-    row_prices: rows.map(row => row.first()?.size else 0),
+    row_prices: List.filled_by(row_count, row => rows.of(row).first()?.size else 0),
     column_prices: List.filled(column_count, 0),
   }
 
-  // A row joins the search when the price falls to that of its largest overlap. One with no
-  // overlaps never does.
-  var waiting = List.filled_by(row_count, row => Size(row))
-  waiting.sort_by_int(row => pairing.row_prices[row])
-  highest = pairing.row_prices.max() else return pairing
+  // Each pass of the search goes over all of its unpaired rows. So each part is searched by itself,
+  // or one that takes many passes would have them made over all the others too.
+  part_of = parts(overlaps, row_count, column_count)
+  var by_part = List.filled_by(row_count, row => Size(row))
+  by_part.sort_by_int(row => part_of[row])
 
-  var unpaired = List<Size>(), depths: List<Size?> = List.filled(row_count, none)
-  for price in reverse 1..=highest {
-    still_waiting = waiting.partition_point(row => pairing.row_prices[row] < price)
-    unpaired.append(waiting.split_off(still_waiting))
-    pairing.settle_price(rows, edit unpaired, edit depths)
+  var depths: List<Size?> = List.filled(row_count, none)
+  for part in by_part.chunks_by(row => part_of[row]) {
+    pairing.settle_part(rows, part, edit depths)
   }
 
   pairing
+}
+
+// Labels each row with its part. Two rows that overlap the same column are in the same part.
+fn parts(overlaps: [Overlap], row_count: Size, column_count: Size) -> List<Size> {
+  var linked = UnionFind.new(), first_rows: List<Size?> = List.filled(column_count, none)
+  for overlap in overlaps {
+    if first_rows[overlap.second] is some(row) {
+      _ = linked.union(row, overlap.first)
+    } else {
+      first_rows[overlap.second] = overlap.first
+    }
+  }
+
+  linked.labels(row_count)
+}
+
+// Pairs the rows of one part.
+fn Pairing.settle_part(edit self, rows: Rows, part: [Size], edit depths: List<Size?>) {
+  // Where the groupings mostly agree, most parts are one row, which has no rival for any column.
+  if part is [row] {
+    if rows.of(row).first() is some(largest) { @pair(largest) }
+    return
+  }
+
+  // A row joins the search when the price falls to that of its largest overlap.
+  var waiting = copy part, unpaired = List<Size>()
+  waiting.sort_by_int(row => @row_prices[row])
+  highest = @row_prices[waiting[waiting.size - 1]]
+  for price in reverse 1..=highest {
+    if waiting.last() is some(last) and @row_prices[last] == price {
+      still_waiting = waiting.partition_point(row => @row_prices[row] < price)
+      unpaired.append(waiting.split_off(still_waiting))
+    }
+
+    @settle_price(rows, edit unpaired, edit depths)
+  }
 }
 
 // Pairs as many of these rows as their price allows, and then lowers the price of the rest.
@@ -88,7 +141,7 @@ fn Pairing.reach(self, rows: Rows, starts: [Size], edit depths: List<Size?>) -> 
   while reached.get(at) is some(row) {
     at += 1
     depth = depths[row] else panic("a row that was reached has a depth")
-    for overlap in rows[row] {
+    for overlap in rows.of(row) {
       if overlap.size < @row_prices[row] { break }
       if @is_tight(overlap) and @row_of[overlap.second] is some(next) and depths[next] is none {
         depths[next] = depth + 1
@@ -105,13 +158,13 @@ fn Pairing.reach(self, rows: Rows, starts: [Size], edit depths: List<Size?>) -> 
 fn Pairing.try_to_pair(edit self, rows: Rows, start: Size, edit depths: List<Size?>) -> Bool {
   var path: List<Step> = [Step { row: start }]
   while path.pop() is some(Step { row, tried }) {
-    overlap = rows[row].get(tried) else continue
+    overlap = rows.of(row).get(tried) else continue
     if overlap.size < @row_prices[row] { continue }
 
     path.push(Step { row, tried: tried + 1 })
     if not @is_tight(overlap) { continue }
     next = @row_of[overlap.second] else {
-      for step in path { @pair(rows[step.row][step.tried - 1]) }
+      for step in path { @pair(rows.of(step.row)[step.tried - 1]) }
       return true
     }
 
