@@ -228,12 +228,15 @@ pub fn Plan.stage(self, moved: [T]) -> Grouping<T> {
 // Prints a line for each move, such as "Cy moves from Ann's group to Di's group".
 Plan<T: Shown> is Shown {
   fn text(self) -> Text {
-    lines = @moving_positions().map(at => {
+    var lines = ""
+    for at in @moving_positions() {
+      if not lines.is_empty() { lines.add("\n") }
       (from, to) = (@first.numbering.group_at[at], @places.ends_in[at])
-      "{shown(@first.members.key_at(at))} moves from {@describe(from)} to {@describe(to)}"
-    })
+      item = shown(@first.members.key_at(at))
+      lines.add("{item} moves from {@describe(from)} to {@describe(to)}")
+    }
 
-    lines.join("\n")
+    lines
   }
 }
 
