@@ -171,4 +171,4 @@ These hold for both `names` and `names_with_wanted`.
 - **That each move and refusal is one line, and that two different texts are never shown alike.** Generated awkward text is put in every place that shows an item or a name, and read back. Which text is quoted is checked for each character up to U+30FF.
 - **The rest of the printed text, and that a product's limit is 2^32 - 1 items,** which have example tests.
 
-The model is a slow, plain version in tests/. The comparisons and distances are checked against it on every two groupings of up to five items and on generated ones of up to 24, and the order of listings on generated ones. test/large.stet runs the main operations on a million items, and test/shapes.stet limits the times of all but the product and plans on six shapes of that size. test/wanted.stet does both for wanted names, and slow/plans.stet for plans, stages and names, on four shapes. That one takes about a minute, so it's run by hand: `stet build slow/plans.stet -o tmp/plans && tmp/plans`.
+The model is a slow, plain version in tests/. The comparisons and distances are checked against it on every two groupings of up to five items and on generated ones of up to 24, and the order of listings on generated ones. test/large.stet runs the main operations on a million items, and test/shapes.stet limits the times of all but the product and plans on six shapes of that size. test/wanted.stet does both for wanted names, and test/plans.stet for plans, stages and names, on four shapes of 400,000 items. slow/plans.stet runs those on a million. That can take a minute, so it's run by hand: `stet build slow/plans.stet -o tmp/plans && tmp/plans`.
