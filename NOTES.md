@@ -1,7 +1,6 @@
 # Notes
 
 ## Open questions about the spec
-- **What should happen when a new group is wanted under a name that another group ends up with?** The ticket says that a new group takes its wanted name, but two groups with one name would break rule 11. That happens if the name belongs to a group that carries on, or if two new groups want it. For now it's refused, naming an item of each group. The other choice is to give the group a spare name, but then a wish would be dropped unseen.
 - **Should U+0085, U+2028 and U+2029 be escaped in moves and refusals?** The ticket asks for a grouping's escapes, and for one line whatever the text. A grouping leaves those three line breaks as they are, and some viewers start a new line at them. For now one line wins, and they're shown as `\u{85}`, `\u{2028}` and `\u{2029}`.
 
 ## Rules that must always hold
@@ -34,7 +33,7 @@
 - In a plan, a group of the first carries on as one group of the second, and no two as the same one. It only carries on if some item stays in it. An item stays if its group carries on as the one that holds it in the second, and every other item moves once.
 - Where plans tie, any may be given, but the same input always gives the same one. The order and repeats of the items that must stay make no difference to it.
 - A plan's lists follow the first grouping's order, with new groups in the order in which moves first reach them.
-- A plan prints one line for each move and nothing else, so one with no moves prints as empty text. A line calls a group that carries on after the first item that stays in it, and a closing or a new one after its first item. The result of `names` prints the same lines with the names, and not its rows.
+- A plan prints nothing but its moves, so one with no moves prints as empty text. A line calls a group that carries on after the first item that stays in it, and a closing or a new one after its first item. The result of `names` prints the same lines with the names, and not its rows.
 - In deciding what to quote, white space and control characters are Unicode's. So a zero-width space or a mark of text direction doesn't call for quotes.
 - Two plans are equal if their groupings are equal and the same items move.
 - A plan is refused first for different items, then for a listed item that the groupings don't have, and then for two listed items that can't both stay.

@@ -79,6 +79,8 @@ fn main() {
 
 `plan_to` fails with `CantStay` if a listed item is `:unknown`, or if two can't both stay because the second grouping has them `:parted` or `:joined`.
 
+**Where plans tie, any may be given.** The same input always gives the same plan. But listing an item that was staying anyway, or planning again from a stage, can change who moves. From [a] [b c] [d e f] to [a d] [b c e f], the plan moves a, e and f, and if c must stay, it moves d, e and f. So once you've told people who moves, keep the plan, or list every item that stays in it as `must_stay`.
+
 | Call | What it gives |
 |-|-|
 | `plan.first`, `plan.second` | The two groupings. The next three rows refer to a group by its index in their `groups()`. |
@@ -115,6 +117,10 @@ fn main() {
 A new group takes the name in the first wanted row that has one of its items, and its later rows are ignored. So are the rows for a group that carries on, which is why Ann and Bo are still north. The new groups that are left take spare names in order. They skip any that another group takes or that the first grouping's rows use, even for a group that closes. With no wanted rows, it's the same as `names`.
 
 It fails as `names` does, or with `CantName` if a wanted row's item is `:unknown`, or if a new group's name is `:taken`. A name is taken if a group that carries on has it, or if another new group wants it too. The name of a group that closes may be wanted, and partway through the plan both groups may then go by it. `CantName` comes after `WrongRows`, and before `TooFewNames`.
+
+**Another team's whole table can be refused if it uses your names, and a tie can decide it.** A taken name is refused even if there's a spare one, so that no wish is dropped unseen. Say that you have Ann and Bo as north, and they have Ann as east and Bo as north. Either could stay. If the plan keeps Ann, north carries on with her, and it's `:taken` when Bo's new group wants it. There are two ways out:
+- Leave out the wanted rows of the group that wants the name, here Bo's. It then takes a spare name.
+- List one of that group's items as having to stay, here Bo. The group then carries on under that item's old name. This may take more moves.
 
 With a wanted name for each of a million items, it took 1.2 to about 2 times as long as `names` with both tables in the same order or both shuffled, and up to 4 times with only the wanted rows shuffled.
 
@@ -166,6 +172,7 @@ These hold for both `names` and `names_with_wanted`.
 - **That parts that share no group take about as long together as apart.** test/parts.stet puts a slow hexagon before, after and among four other shapes, and allows twice the time.
 - **That a new group with no wanted row takes a spare name, and which one.** The proofs alone would let it take any name that no other group ends up with, even a closing group's. It's checked on those same plans. Spare names beside wanted ones are compared with a model on groupings of up to four items, and on generated ones of up to 24.
 - **The order of a plan's groups, that a tie is always settled alike, and `==` on plans.** The first two are checked on the same plans as the length, and the last has example tests. Which of the tied plans is given is recorded for 500 random pairs of groupings.
+- **That listing every item that stays keeps a plan's remaining moves.** It's checked from the start and after each move, on the same plans as the length.
 - **The value of `variation_of_information`.** The overlaps between groups that it starts from are proved exact, and its floating-point arithmetic is compared with the model's, and with the entropies of uneven overlaps of up to 70,000 items.
 - **The order of what `changes_to` lists,** which is compared with the model's.
 - **That each move and refusal is one line, and that two different texts are never shown alike.** Generated awkward text is put in every place that shows an item or a name, and read back. Which text is quoted is checked for each character up to U+30FF.

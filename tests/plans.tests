@@ -84,7 +84,7 @@ test "an item that must stay can make a plan longer" {
   expect plan.closed_groups() == [1] and plan.new_groups() == [1]
 }
 
-test "listing items that would stay anyway changes nothing, and a repeat counts once" {
+test "with no tie, listing items that stay anyway changes nothing, and a repeat counts once" {
   (first, second) = (letters("abcde fg"), letters("abcfg de"))
   expect first.plan_to(second, ["d", "f", "d"]) == first.plan_to(second)
 }
@@ -94,6 +94,13 @@ test "an item that must stay settles a tie" {
   expect moves(first.plan_to(second, ["b"])) == [("a", 0, 0)]
   expect moves(first.plan_to(second, ["a"])) == [("b", 0, 1)]
   expect first.plan_to(second, ["b"]) != first.plan_to(second, ["a"])
+}
+
+test "with a tie, listing an item that stays anyway can change who moves" {
+  (first, second) = (letters("a bc def"), letters("ad bcef"))
+  expect first.plan_to(second).moves().map(move => move.item) == ["a", "e", "f"]
+  expect first.plan_to(second, ["c"]).moves().map(move => move.item) == ["d", "e", "f"]
+  expect first.plan_to(second, ["b", "c", "d"]) == first.plan_to(second)
 }
 
 test "two items that can't both stay are named" {

@@ -90,6 +90,7 @@ fn check_all(first: Model, second: Model, must_stay: [Int], seed: Int) -> ignora
   check_lists(plan, a, b)
   check_stages(plan, a, b)
   check_names(plan, a, b, first)
+  check_planning_again(plan, a, b)
   expect plan.moves().size == fewest
   expect not plan.moves().any(move => must_stay.has(move.item))
   expect plan.moves() == a.plan_to(b, must_stay.reversed() + must_stay).moves()
@@ -136,6 +137,16 @@ fn check_stages(plan: Plan<Int>, a: Grouping<Int>, b: Grouping<Int>) {
   }
 
   expect plan.stage(plan.moves().map(move => move.item)) == b
+}
+
+// With every item that stays listed, a tie can't change the moves that are left.
+fn check_planning_again(plan: Plan<Int>, a: Grouping<Int>, b: Grouping<Int>) {
+  moving = plan.moves().map(move => move.item)
+  staying = a.items().filter(item => not moving.has(item))
+  for done in 0..=moving.size {
+    again = plan.stage(moving[..done]).plan_to(b, staying)
+    expect again.moves().map(move => move.item) == moving[done..]
+  }
 }
 
 fn check_names(plan: Plan<Int>, a: Grouping<Int>, b: Grouping<Int>, first: Model) {

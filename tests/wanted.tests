@@ -74,6 +74,18 @@ test "a new group can't have the name of one that carries on" {
   expect wanting([("g", "trade"), ("f", "south")], spare_names) fails CantName.taken("f", "g")
 }
 
+test "a tie can get a whole table refused, and there are two ways out" {
+  (ours, theirs) = (named("ab", "north"), named("a", "east") + named("b", "north"))
+  plan = letters("ab").plan_to(letters("a b"))
+  expect plan.names_with_wanted(ours, theirs, ["west"]) fails CantName.taken("b", "a")
+  expect letters("ba").plan_to(letters("a b")).names_with_wanted(ours, theirs).rows
+    == theirs.reversed()
+
+  expect plan.names_with_wanted(ours, named("a", "east"), ["west"]).rows
+    == named("a", "north") + named("b", "west")
+  expect letters("ab").plan_to(letters("a b"), ["b"]).names_with_wanted(ours, theirs).rows == theirs
+}
+
 test "two new groups can't have the same name" {
   expect wanting([("e", "online"), ("f", "online")], ["east"]) fails CantName.taken("f", "e")
 }
