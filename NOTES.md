@@ -1,8 +1,5 @@
 # Notes
 
-## Open questions about the spec
-- **Should U+0085, U+2028 and U+2029 be escaped in moves and refusals?** The ticket asks for a grouping's escapes, and for one line whatever the text. A grouping leaves those three line breaks as they are, and some viewers start a new line at them. For now one line wins, and they're shown as `\u{85}`, `\u{2028}` and `\u{2029}`.
-
 ## Rules that must always hold
 1. Every item that I put in is in exactly one group, and no group is empty.
 2. Two groupings are equal exactly when they have the same items and put the same ones together. Names and order never matter.
@@ -11,14 +8,10 @@
 5. If I'm told that one grouping doesn't subdivide another, I get a pair that really shows it. If I'm told that it does, there's no such pair.
 6. Each disputed pair is counted once, and no other pair is.
 7. Each group of either grouping is reported exactly once, as unchanged, split, merged or tangled.
-8. The number of moves that I'm told is enough to turn one grouping into the other, and no fewer would do.
-9. Carrying out a whole plan gives the second grouping, no item that must stay moves, and no such plan is shorter. With none listed, its length is the fewest moves that I'm told.
-10. A refusal of a plan or of names gives an item or a pair that really shows it, or the true number of missing names.
-11. After a plan, two items have the same name exactly when the second grouping has them together, and an item's name changes exactly when it moves.
-12. Wanted names never change who moves, or the name of a group that carries on.
-13. With no wanted names, every answer is the same as from `names`.
-14. A printed plan, or its names, has exactly one line for each move, and a refusal is one line, whatever the items and names are.
-15. In moves and refusals, two different texts are never shown as the same characters.
+8. Carrying out a whole plan gives the second grouping, no item that must stay moves, and no such plan is shorter. The fewest moves that I'm told is the length of a plan in which any item may move.
+9. A refusal of a plan or of names gives an item or a pair that really shows it, or the true number of missing names.
+10. After a plan, whatever names are wanted, two items have the same name exactly when the second grouping has them together, and an item's name changes exactly when the plan moves it.
+11. Each move and each refusal prints as exactly one line, whatever the items and names are, and never shows two different texts as the same characters.
 
 ## Other rules that a user would notice
 - An empty list given to `of` adds no group. An item that's repeated within one group counts once.
@@ -35,6 +28,7 @@
 - A plan's lists follow the first grouping's order, with new groups in the order in which moves first reach them.
 - A plan prints nothing but its moves, so one with no moves prints as empty text. A line calls a group that carries on after the first item that stays in it, and a closing or a new one after its first item. The result of `names` prints the same lines with the names, and not its rows.
 - In deciding what to quote, white space and control characters are Unicode's. So a zero-width space or a mark of text direction doesn't call for quotes.
+- Moves and refusals escape the line breaks U+0085, U+2028 and U+2029, as `\u{85}`, `\u{2028}` and `\u{2029}`. Groupings and changes don't.
 - Two plans are equal if their groupings are equal and the same items move.
 - A plan is refused first for different items, then for a listed item that the groupings don't have, and then for two listed items that can't both stay.
 - In a stage, items that join the same new group are together, and a closing group lasts until its last item leaves. Listed items that have no move, or are unknown, are ignored.
