@@ -1,13 +1,9 @@
 // Examples of names that are carried through a plan.
 import groupings { Grouping, NamedMove, Plan, TooFewNames, WrongRows }
-import ./plans { letters }
+import ./helpers { letters, named }
 
-fn plan_keeping(must_stay: [Text]) -> Plan<Text> {
+fn tangle_plan(must_stay: [Text] = []) -> Plan<Text> {
   letters("abcde fg").plan_to(letters("abcfg de"), must_stay)
-}
-
-pub fn named(items: Str, name: Str) -> List<(Text, Text)> {
-  letters(items).items().map(item => (item, "{name}"))
 }
 
 fn north_and_south() -> List<(Text, Text)> { named("gf", "south") + named("ebadc", "north") }
@@ -28,12 +24,12 @@ test "a move has its old name and its new one" {
 }
 
 test "a group that carries on keeps its name, even if most of its items leave" {
-  expect plan_keeping([]).names(north_and_south()).rows
+  expect tangle_plan().names(north_and_south()).rows
     == named("abc", "south") + named("de", "north") + named("fg", "south")
 }
 
 test "a new group doesn't take the name of one that closes" {
-  plan = plan_keeping(["a"])
+  plan = tangle_plan(must_stay: ["a"])
   names = plan.names(north_and_south(), ["south", "east", "west"])
   expect names.rows == named("abc", "north") + named("de", "east") + named("fg", "north")
   expect "{names}".lines() == [
@@ -57,7 +53,7 @@ test "a spare name that's repeated is only taken once" {
 }
 
 test "rows that don't describe the first grouping are refused, before too few names are" {
-  plan = plan_keeping(each([], ["a"]))
+  plan = tangle_plan(must_stay: each([], ["a"]))
   rows = north_and_south()
   expect plan.names(rows[1..]) fails WrongRows.missing("g")
   expect plan.names(rows + named("g", "north")) fails WrongRows.two_names("g")

@@ -1,11 +1,6 @@
 // Examples of plans, as a user sees them.
 import groupings { CantStay, CarriedOn, Grouping, Move, Plan }
-
-// Each letter is an item, and spaces part the groups.
-pub fn letters(groups: Str) -> Grouping<Text> {
-  lists = groups.words().map(group => group.char_list().map(letter => "{letter}"))
-  Grouping.of(lists) catch _ { panic("an example has each letter once") }
-}
+import ./helpers { letters }
 
 fn carried_on(plan: Plan<Text>) -> List<(Size, Size)> {
   plan.carried_on().map(group => (group.first, group.second))

@@ -1,5 +1,6 @@
 // Examples of how moves and refusals show an item or a name.
 import groupings { CantStay, Grouping, NamedMove, Plan }
+import ./helpers { refusal }
 
 const care_of = "c/o Cy\nAnn"
 
@@ -15,12 +16,6 @@ fn all_north(customer: Str) -> List<(Text, Text)> {
 
 fn moving_cy_to(name: Str) -> Text {
   "{plan_moving("Cy").names_with_wanted(all_north("Cy"), [("Cy", "{name}")])}"
-}
-
-// What a call's refusal prints.
-fn refusal<R, E: Shown>(call: fn() -> R fails E) -> Text {
-  _ = call() catch e { return "{e}" }
-  panic("the call wasn't refused")
 }
 
 test "a line break in an item doesn't split its move" {
@@ -85,21 +80,24 @@ test "a refusal shows a blank item" {
 test "a move shows a blank name" { expect moving_cy_to("") == `Cy moves from north to ""` }
 
 test "a refusal shows a stray space" {
-  expect refusal(() => plan_keeping("Ann ")) == `"Ann " must stay, but isn't in the groupings`
-  expect plan_keeping("Ann ") fails CantStay.unknown("Ann ")
+  expect refusal(() => empty_plan(must_stay: "Ann "))
+    == `"Ann " must stay, but isn't in the groupings`
+  expect empty_plan(must_stay: "Ann ") fails CantStay.unknown("Ann ")
   expect refusal(() => plan_moving("Cy").names_with_wanted(all_north("Cy"), [("Cy ", "east")]))
     == `"Cy " has a wanted name, but isn't in the groupings`
 }
 
 test "an item's own quotes are only escaped if it begins with one" {
-  expect refusal(() => plan_keeping(`"Ann "`)) == `"\"Ann \"" must stay, but isn't in the groupings`
+  expect refusal(() => empty_plan(must_stay: `"Ann "`))
+    == `"\"Ann \"" must stay, but isn't in the groupings`
 
   item = each("O'Brien", "Zoë", `Jo "JJ" Lee`)
-  expect refusal(() => plan_keeping(item)) == "{item} must stay, but isn't in the groupings"
+  expect refusal(() => empty_plan(must_stay: item))
+    == "{item} must stay, but isn't in the groupings"
 }
 
 // A plan from [Ann Bo] to itself.
-fn plan_keeping(item: Str) -> Plan<Text> {
+fn empty_plan(must_stay: Str) -> Plan<Text> {
   grouping = Grouping<Text>.of([["Ann", "Bo"]])
-  grouping.plan_to(grouping, ["{item}"])
+  grouping.plan_to(grouping, ["{must_stay}"])
 }

@@ -1,9 +1,8 @@
 // Examples of new groups that take the names wanted for them.
 import groupings { CantName, Grouping, Names, Plan, TooFewNames, WrongRows }
-import ./names { named }
-import ./plans { letters }
+import ./helpers { letters, named }
 
-fn plan_keeping(must_stay: [Text]) -> Plan<Text> {
+fn split_plan(must_stay: [Text] = []) -> Plan<Text> {
   letters("abcdef gh").plan_to(letters("abc de f gh"), must_stay)
 }
 
@@ -14,7 +13,7 @@ fn their_table() -> List<(Text, Text)> {
 }
 
 fn wanting(wanted: [(Text, Text)], spare_names: [Text] = []) -> Names<Text, Text> {
-  plan_keeping([]).names_with_wanted(our_table(), wanted, spare_names)
+  split_plan().names_with_wanted(our_table(), wanted, spare_names)
 }
 
 // The rows afterwards, if the two new groups take these names.
@@ -54,12 +53,12 @@ test "a group's first wanted row wins" {
 test "an unknown item is refused after wrong rows, and before too few names" {
   expect wanting([("z", "online")]) fails CantName.unknown("z")
   expect wanting(their_table() + named("z", "online")) fails CantName.unknown("z")
-  expect plan_keeping([])
+  expect split_plan()
     .names_with_wanted(our_table()[..7], [("z", "online")]) fails WrongRows.missing("h")
 }
 
 test "the items that must stay decide which groups are new" {
-  names = plan_keeping(["d"]).names_with_wanted(our_table(), their_table())
+  names = split_plan(must_stay: ["d"]).names_with_wanted(our_table(), their_table())
   expect names.moves.map(move => move.item) == ["a", "b", "c", "f"]
   expect names.rows
     == named("abc", "retail") + named("de", "north") + named("f", "export") + named("gh", "south")
@@ -131,7 +130,7 @@ test "a wanted name may be borrowed, or be none" {
 
 // This wouldn't compile if `names` could fail in a new way.
 test "a caller of names still has just two failures to handle" {
-  plan = plan_keeping([])
+  plan = split_plan()
   _ = plan.names(our_table()) catch e {
     expect match e {
       WrongRows(_) => false
