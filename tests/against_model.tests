@@ -1,8 +1,8 @@
 // Compares the package with the model, as a user sees it.
 import groupings { Grouping, PairCounts }
 import ./model {
-  Model, Rows, all_models, coarsened, count_pairs, entropy, fewest_moves, groups_of, real, refined,
-  split_pairs,
+  Model, Rows, all_models, coarsened, count_pairs, entropy, fewest_moves, groups_of, models_of,
+  real, refined, split_pairs,
 }
 
 test "every two groupings of up to five items agree with the model" {
@@ -15,13 +15,13 @@ test "every two groupings of up to five items agree with the model" {
 }
 
 test "larger groupings agree with the model" (rows: Rows, seed: u16) {
-  check_all(rows.map(row => Int(row.first)), rows.map(row => Int(row.second)), seed)
+  (first, second, _) = models_of(rows)
+  check_all(first, second, seed)
 }
 
 test "refining and coarsening can be done in any order" (rows: Rows, seed: u16) {
-  a = real(rows.map(row => Int(row.first)), seed)
-  b = real(rows.map(row => Int(row.second)), Int(seed) + 1)
-  c = real(rows.map(row => Int(row.third)), Int(seed) + 2)
+  (first, second, third) = models_of(rows)
+  (a, b, c) = (real(first, seed), real(second, Int(seed) + 1), real(third, Int(seed) + 2))
   expect a.common_refinement(b).common_refinement(c) == c.common_refinement(b).common_refinement(a)
   expect a.common_coarsening(b).common_coarsening(c) == c.common_coarsening(b).common_coarsening(a)
 }

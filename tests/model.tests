@@ -11,6 +11,15 @@ pub type Row { first: Name, second: Name, third: Name }
 type Name = Int where 0 <= it < 6
 pub type Rows = List<Row> where it.size <= 24
 
+// The three groupings that these rows give.
+pub fn models_of(rows: [Row]) -> (Model, Model, Model) {
+  (
+    rows.map(row => Int(row.first)),
+    rows.map(row => Int(row.second)),
+    rows.map(row => Int(row.third)),
+  )
+}
+
 // Builds the real grouping, with its items in an order that the seed chooses.
 pub fn real(model: Model, seed: Int) -> Grouping<Int> {
   rows = shuffled_items(model, seed).map(item => (item, model[item]))

@@ -1,6 +1,6 @@
 // Checks the order of every listing, which `==` and so the rest of the model's tests ignore.
 import groupings { Grouping }
-import ./model { Model, Rows, coarsened, real, refined, shuffled_items }
+import ./model { Model, Rows, coarsened, models_of, real, refined, shuffled_items }
 
 test "items are listed as they were first given" (given: List<u8>) {
   // The lists have repeats, and their items aren't in rising order.
@@ -17,7 +17,7 @@ test "items are listed as they were first given" (given: List<u8>) {
 }
 
 test "a result follows the first grouping's order" (rows: Rows, seed: u16) {
-  (first, second) = (rows.map(row => Int(row.first)), rows.map(row => Int(row.second)))
+  (first, second, _) = models_of(rows)
   (a, b) = (real(first, seed), real(second, Int(seed) + 1))
   order = shuffled_items(first, seed)
   expect_listed(a.common_refinement(b), order, refined(first, second))
@@ -34,8 +34,8 @@ test "a result follows the first grouping's order" (rows: Rows, seed: u16) {
 }
 
 test "a product follows the first grouping's order, and then the second's" (rows: Rows, seed: u16) {
-  first = rows.map(row => Int(row.first))
-  second = rows.first_items(5).map(row => Int(row.second))
+  (first, _, _) = models_of(rows)
+  (_, second, _) = models_of(rows.first_items(5))
   var pairs = List<(Int, Int)>()
   for x in shuffled_items(first, seed) {
     for y in shuffled_items(second, Int(seed) + 1) { pairs.push((x, y)) }

@@ -1,6 +1,6 @@
 // Checks plans against the model, and against the rules that they have to follow.
 import groupings { CantStay, Grouping, Plan, TooFewNames, WrongRows }
-import ./model { Model, Rows, all_models, fewest_moves_keeping, real }
+import ./model { Model, Rows, all_models, fewest_moves_keeping, models_of, real }
 
 test "the plans between every two groupings of up to five items follow the rules" {
   set_time_limit(120s)
@@ -27,7 +27,7 @@ test "so do those of up to four items, whichever must stay" {
 }
 
 test "the plans between larger groupings follow the rules" (rows: Rows, seed: u16) {
-  (first, second) = (rows.map(row => Int(row.first)), rows.map(row => Int(row.second)))
+  (first, second, _) = models_of(rows)
   check_all(first, second, [], seed)
 
   // Most long lists are refused, so this one only keeps the items that could stay.

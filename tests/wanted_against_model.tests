@@ -1,6 +1,6 @@
 // Checks wanted names against a plain reading of their rules.
 import groupings { CantName, Grouping, Plan, TooFewNames }
-import ./model { Model, Rows, all_models, real }
+import ./model { Model, Rows, all_models, models_of, real }
 
 // Each item's name afterwards, or why there are none.
 type Answer = named(Model) | unknown | taken | too_few(Int)
@@ -30,7 +30,7 @@ test "so do the wanted rows between larger groupings" (
   spare_names: List<Small>,
   seed: u16,
 ) {
-  (first, second) = (rows.map(row => Int(row.first)), rows.map(row => Int(row.second)))
+  (first, second, _) = models_of(rows)
   plan = real(first, seed).plan_to(real(second, seed + 1))
   spares = spare_names.map(name => Int(name))
 
