@@ -12,7 +12,7 @@ test "the plans between every two groupings of up to five items follow the rules
   }
 }
 
-test "so do those of up to four items, whichever must stay" {
+test "the plans between groupings of up to four items follow the rules, whichever must stay" {
   set_time_limit(120s)
   for size in 1..=4 {
     (models, items) = (all_models(size), List.filled_by(size, item => Int(item)))

@@ -22,7 +22,7 @@ test "each move and refusal is one line that can be read back" (picks: Picks, an
   check_all(any_text)
 }
 
-test "that holds for the empty text, and each awkward character wherever it is" {
+test "empty text, and each awkward character wherever it is, prints on one line and reads back" {
   check_all("")
   for character in awkward {
     for text in ["{character}", "{character}a", "a{character}", "a{character}b"] { check_all(text) }

@@ -3,7 +3,7 @@
 import groupings { Grouping }
 import random
 
-test "ties are settled as they were" {
+test "where plans tie, the search picks the ones that were recorded" {
   set_time_limit(120s)
   var rng = random.new(1), checksum = 0
   for _ in 0..500 {

@@ -24,7 +24,7 @@ test "every two wanted rows follow the rules, between groupings of up to four it
   }
 }
 
-test "so do the wanted rows between larger groupings" (
+test "wanted rows follow the rules between larger groupings" (
   rows: Rows,
   wishes: List<(u8, Small)>,
   spare_names: List<Small>,
