@@ -53,9 +53,13 @@ test "groupings of different items are unequal, and can't be compared" {
 test "each call that needs the same items says which grouping has the odd one" {
   small = Grouping<Int>.of([[1, 2]])
   large = Grouping<Int>.of([[2], [3, 1]])
+  single = Grouping<Int>.of([[1]])
   (a, b, difference) = each(
     (small, large, DifferentItems.only_in_second(3)),
     (large, small, DifferentItems.only_in_first(3)),
+    // Of several odd items, the first is named.
+    (single, large, DifferentItems.only_in_second(2)),
+    (large, single, DifferentItems.only_in_first(2)),
   )
 
   expect a.subdivides(b) fails difference
@@ -80,8 +84,6 @@ test "refining keeps what both support, and coarsening follows chains through ei
   second = Grouping<Int>.of([[7], [6, 5], [4, 3], [2, 1]])
   expect first.common_refinement(second).groups() == [[1, 2], [3], [4], [5], [6], [7]]
   expect first.common_coarsening(second).groups() == [[1, 2, 3, 4, 5, 6], [7]]
-  expect first.common_refinement(Grouping.of([[1]])) fails :only_in_first(2)
-  expect Grouping.of([[1]]).common_coarsening(first) fails :only_in_second(2)
 }
 
 test "items can be grouped by a key, each alone or all together" {
@@ -152,7 +154,6 @@ test "each pair is counted once, by which groupings have it together" {
   expect first.pair_counts(second)
     == PairCounts { together_in_both: 1, only_in_first: 2, only_in_second: 1, apart_in_both: 6 }
   expect first.disputed_pairs(second) == 3 and first.disputed_pairs(first) == 0
-  expect first.disputed_pairs(Grouping.of([[1]])) fails :only_in_first(2)
 }
 
 test "the variation of information is in bits" {
@@ -160,7 +161,6 @@ test "the variation of information is in bits" {
   halves = Grouping.of([[1, 2], [3, 4]])
   expect whole.variation_of_information(halves) == 1.0
   expect halves.variation_of_information(Grouping.of([[1, 3], [2, 4]])) == 2.0
-  expect whole.variation_of_information(Grouping.of([[1]])) fails :only_in_first(2)
 }
 
 test "rounding never takes the variation of information past log2 of the number of items" {
@@ -176,7 +176,6 @@ test "the fewest moves don't always keep the largest overlap in place" {
   second = Grouping<Int>.of([[1, 2, 3, 6, 7], [4, 5]])
   expect first.fewest_moves(second) == 3
   expect first.fewest_moves(Grouping.singletons(first.items())) == 5
-  expect first.fewest_moves(Grouping.of([[1]])) fails :only_in_first(2)
 }
 
 test "each group is reported as unchanged, split, merged or tangled" {
@@ -188,5 +187,4 @@ test "each group is reported as unchanged, split, merged or tangled" {
     "merged: [5] [6] -> [5, 6]",
     "tangled: [7, 8] [9] -> [7] [8, 9]",
   ]
-  expect first.changes_to(Grouping.of([[1]])) fails :only_in_first(2)
 }
