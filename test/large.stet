@@ -1,15 +1,14 @@
 // Runs each operation on a million items, checks its answer, and prints how long it took. The
 // shapes are those that would show work that's quadratic in the items or the groups.
 import groupings { Grouping }
+import ./harness { check, timed }
 
 const size = 1_000_000
 
-data WrongAnswer { name: Text }
-
-fn check<E>(name: Str, is_right: fn() -> Bool fails E) {
-  start = Clock.monotonic()
-  if not is_right() { fail WrongAnswer { name } }
-  Console.print("{name}: {(Clock.monotonic() - start).ms()} ms")
+fn check_and_time<E>(name: Str, call: fn() -> Bool fails E) {
+  (is_right, taken) = timed(call)
+  check(name, is_right)
+  Console.print("{name}: {taken.ms()} ms")
 }
 
 // Tangles of two groups on each side, with up to 80,000 items in an overlap, and then one group of
@@ -35,7 +34,7 @@ fn has_right_moves_when_uneven(customers: [Text]) -> Bool {
 fn main() {
   customers = List.filled_by(size, n => "customer {n}")
   rows = List.filled_by(size, n => (copy customers[n], n / 2))
-  check("of_labels", () => Grouping<Text>.of_labels(rows).group_count() == size / 2)
+  check_and_time("of_labels", () => Grouping<Text>.of_labels(rows).group_count() == size / 2)
 
   // Two sets of pairs that are offset by one, so that they form a single chain.
   first = Grouping<Text>.of_labels(rows)
@@ -44,34 +43,37 @@ fn main() {
   whole = Grouping.one_group(customers)
   alone = Grouping.singletons(customers)
 
-  check("groups", () => first.groups().size == size / 2)
-  check("==", () => first == Grouping<Text>.of(first.groups().reversed()) and first != second)
-  check("subdivides", () => second.subdivides(whole) is :yes)
-  check("common_refinement", () => first.common_refinement(second).group_count() == size)
-  check("common_coarsening", () => first.common_coarsening(second).group_count() == 1)
-  check("restricted_to", () => first.restricted_to(customers[1..]).size() == size - 1)
-  check("disputed_pairs, chain", () => first.disputed_pairs(second) == size - 1)
-  check("disputed_pairs, all", () => whole.disputed_pairs(alone) == size * (size - 1) / 2)
-  check("fewest_moves, chain", () => first.fewest_moves(second) == size / 2)
-  check("fewest_moves, all", () => whole.fewest_moves(alone) == size - 1)
-  check("fewest_moves, uneven", () => has_right_moves_when_uneven(customers))
-  check("variation_of_information", () => {
+  check_and_time("groups", () => first.groups().size == size / 2)
+  check_and_time(
+    "==",
+    () => first == Grouping<Text>.of(first.groups().reversed()) and first != second,
+  )
+  check_and_time("subdivides", () => second.subdivides(whole) is :yes)
+  check_and_time("common_refinement", () => first.common_refinement(second).group_count() == size)
+  check_and_time("common_coarsening", () => first.common_coarsening(second).group_count() == 1)
+  check_and_time("restricted_to", () => first.restricted_to(customers[1..]).size() == size - 1)
+  check_and_time("disputed_pairs, chain", () => first.disputed_pairs(second) == size - 1)
+  check_and_time("disputed_pairs, all", () => whole.disputed_pairs(alone) == size * (size - 1) / 2)
+  check_and_time("fewest_moves, chain", () => first.fewest_moves(second) == size / 2)
+  check_and_time("fewest_moves, all", () => whole.fewest_moves(alone) == size - 1)
+  check_and_time("fewest_moves, uneven", () => has_right_moves_when_uneven(customers))
+  check_and_time("variation_of_information", () => {
     (whole.variation_of_information(alone) - F64(size).log2()).abs() < 1e-9
   })
 
   // An item's group on one side leaves a bit to say about the other, except at the chain's ends.
-  check("variation_of_information, chain", () => {
+  check_and_time("variation_of_information, chain", () => {
     (first.variation_of_information(second) - (2.0 - 2.0 / F64(size))).abs() < 1e-9
   })
 
-  check(
+  check_and_time(
     "changes_to, one tangle",
     () => first.changes_to(second).map(change => change.kind) == [:tangled],
   )
-  check("changes_to, many splits", () => {
+  check_and_time("changes_to, many splits", () => {
     first.changes_to(alone).count(change => change.kind is :split) == size / 2
   })
 
   side = first.restricted_to(customers[..size.isqrt()])
-  check("product", () => side.product(side).group_count() == size / 4)
+  check_and_time("product", () => side.product(side).group_count() == size / 4)
 }

@@ -1,8 +1,9 @@
 // Checks that two parts that share no group take about as long together as apart.
 import groupings { Grouping }
 import random
+import ./harness { Limit, TooSlow, Trial, check, timed }
 
-const most_times_slower = 2
+const limit = Limit { most_times_slower: 2, tries: 5 }
 
 // Each item's group in the first grouping and in the second.
 type Labels = List<(Int, Int)>
@@ -12,13 +13,6 @@ type Shape = scattered | small_tangles | merged | grid
 
 // Where the slow part's items are listed among the other's.
 type Order = before | after | mixed
-
-data WrongAnswer { name: Text }
-data TooSlow { name: Text }
-
-fn check(name: Str, is_right: Bool) {
-  if not is_right { fail WrongAnswer { name } }
-}
 
 // The groups overlap as the cells of a triangular grid do. In this order, the search takes many
 // passes to pair them. Its labels are negative, so that they're no other shape's.
@@ -38,7 +32,8 @@ fn hexagon(side: Int) -> Labels {
   labels.reversed()
 }
 
-fn scattered(size: Size, second_groups: Int) -> Labels {
+// The first grouping has the items in threes, and the second spreads them by their squares.
+fn spread_triples(size: Size, second_groups: Int) -> Labels {
   List.filled_by(size, n => (Int(n) / 3, n * n % 999_983 % second_groups))
 }
 
@@ -71,31 +66,28 @@ fn Sides.restricted_to(self, items: [Int]) -> Sides {
 }
 
 // Returns the answers for the two parts and for the whole, if the whole's came soon enough.
-fn timed_answers<R, E>(name: Str, inputs: [Sides; 3], call: fn(Sides) -> R fails E) -> (R, R, R)
-    fails E | TooSlow {
-  // The scripts run side by side, so a busy spell mustn't decide it.
-  for _ in 0..5 {
-    start = Clock.monotonic()
-    (one, other) = (call(inputs[0]), call(inputs[1]))
-    middle = Clock.monotonic()
-    whole = call(inputs[2])
-    (apart, together) = (middle - start, Clock.monotonic() - middle)
-    Console.print("{name}: {together.ms()} ms together, against {apart.ms()} ms apart")
-    if together <= apart * most_times_slower { return (one, other, whole) }
-  }
-
-  fail TooSlow { name }
+fn apart_and_together<R, E>(
+  name: Str,
+  inputs: [Sides; 3],
+  call: fn(Sides) -> R fails E,
+) -> (R, R, R) fails E | TooSlow {
+  limit.enforce(name, () => {
+    ((one, other), apart) = timed(() => (call(inputs[0]), call(inputs[1])))
+    (whole, together) = timed(() => call(inputs[2]))
+    Trial { answer: (one, other, whole), taken: together, usual: apart }
+  })
 }
 
 fn check_a_million_items() {
-  (slow, rest) = (hexagon(100), scattered(910_300, 200_000))
+  (slow, rest) = (hexagon(100), spread_triples(910_300, 200_000))
   check("the hexagon's size", slow.size == 89_700)
   inputs = [sides_of(slow), sides_of(rest), sides_of(slow + rest)]
 
-  counts = timed_answers("count", inputs, sides => sides.first.fewest_moves(sides.second))
+  counts = apart_and_together("count", inputs, sides => sides.first.fewest_moves(sides.second))
   check("the counts", counts == (59_700, 716_991, 776_691))
 
-  lengths = timed_answers("plan", inputs, sides => sides.first.plan_to(sides.second).moves().size)
+  lengths =
+    apart_and_together("plan", inputs, sides => sides.first.plan_to(sides.second).moves().size)
   check("the plans' lengths", lengths == counts)
 }
 
@@ -117,7 +109,7 @@ fn check_shape(shape: Shape, order: Order, edit rng: random.Rng) {
   kept = [slow_items[rng.below(slow.size)], rest_items[rng.below(rest.size)]]
 
   inputs = [whole.restricted_to(slow_items), whole.restricted_to(rest_items), whole]
-  (one, other, both) = timed_answers("{shape}, {order}", inputs, sides => {
+  (one, other, both) = apart_and_together("{shape}, {order}", inputs, sides => {
     plan = sides.first.plan_to(sides.second, kept.filter(item => sides.first.has(item)))
     plan.moves().map(move => move.item)
   })

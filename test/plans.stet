@@ -2,35 +2,20 @@
 // moves, and the others' against that of building a grouping. slow/plans.stet runs a million.
 import groupings { Grouping }
 import random
+import ./harness { Limit, TooSlow, Trial, WrongAnswer, check, timed }
 
 // The scripts run side by side, so this leaves room for a busy machine.
-const most_times_slower = 8
+const limit = Limit { most_times_slower: 8, tries: 3 }
 
 // Counting is at its fastest when the groupings mostly agree, and at its slowest on a chain.
 type Shape = mostly_the_same | chain | unrelated | all_split
 
-data WrongAnswer { name: Text }
-data TooSlow { name: Text }
-
-fn check(name: Str, is_right: Bool) {
-  if not is_right { fail WrongAnswer { name } }
-}
-
-fn timed<R, E>(call: fn() -> R fails E) -> (R, Duration) fails E {
-  start = Clock.monotonic()
-  answer = call()
-  (answer, Clock.monotonic() - start)
-}
-
+// Several calls share each `usual` time, so it's only measured once.
 fn about_as_fast<R, E>(name: Str, usual: Duration, call: fn() -> R fails E) -> R fails E | TooSlow {
-  // The shortest of these calls take a few hundredths of a second, so one stall mustn't decide it.
-  for _ in 0..3 {
+  limit.enforce(name, () => {
     (answer, taken) = timed(call)
-    Console.print("{name}: {taken.ms()} ms, against {usual.ms()} ms")
-    if taken <= usual * most_times_slower { return answer }
-  }
-
-  fail TooSlow { name }
+    Trial { answer, taken, usual }
+  })
 }
 
 // Each multiple of 1,000 goes to the next of 12 groups.

@@ -3,8 +3,11 @@
 // that of building the groupings, so that the machine's speed doesn't matter.
 import groupings { Grouping }
 import random
+import ./harness { TooSlow, check, time_of, timed }
 
 const size = 1_000_000
+
+// This is wide enough that no call needs a second try. All that are over it are reported together.
 const most_times_slower = 60
 
 // `moves` is the answer of `fewest_moves`, where it can be worked out by hand.
@@ -16,9 +19,6 @@ table Shape              | moves: Int? {
   groups_of_every_size   | none
   unrelated              | none
 }
-
-data WrongMoves { shape: Shape, moves: Int }
-data TooSlow { calls: List<Text> }
 
 // Each item's group in the first grouping and in the second.
 fn labels_of(shape: Shape, edit rng: random.Rng) -> List<(Int, Int)> {
@@ -49,13 +49,7 @@ fn labels_of(shape: Shape, edit rng: random.Rng) -> List<(Int, Int)> {
 }
 
 fn check_moves(shape: Shape, moves: Int) {
-  if shape.moves is some(expected) and moves != expected { fail WrongMoves { shape, moves } }
-}
-
-fn time<R, E>(call: fn() -> R fails E) -> Duration fails E {
-  start = Clock.monotonic()
-  _ = call()
-  Clock.monotonic() - start
+  if shape.moves is some(expected) { check("{moves} moves, {shape}", moves == expected) }
 }
 
 fn main() {
@@ -65,22 +59,24 @@ fn main() {
     var items = List.filled_by(size, n => Int(n))
     rng.shuffle(edit items)
 
-    start = Clock.monotonic()
-    a = Grouping.by_key(items, n => labels[n].0)
-    b = Grouping.by_key(items.reversed(), n => labels[n].1)
-    building = Clock.monotonic() - start
+    ((a, b), building) = timed(() => {
+      (
+        Grouping.by_key(items, n => labels[n].0),
+        Grouping.by_key(items.reversed(), n => labels[n].1),
+      )
+    })
 
     for (name, taken) in [
-      ("groups and of", time(() => Grouping.of(a.groups()))),
-      ("restricted_to", time(() => a.restricted_to(items[1..]))),
-      ("==", time(() => a == b)),
-      ("subdivides", time(() => a.subdivides(b))),
-      ("common_refinement", time(() => a.common_refinement(b))),
-      ("common_coarsening", time(() => a.common_coarsening(b))),
-      ("changes_to", time(() => a.changes_to(b))),
-      ("pair_counts", time(() => a.pair_counts(b))),
-      ("variation_of_information", time(() => a.variation_of_information(b))),
-      ("fewest_moves", time(() => check_moves(shape, a.fewest_moves(b)))),
+      ("groups and of", time_of(() => Grouping.of(a.groups()))),
+      ("restricted_to", time_of(() => a.restricted_to(items[1..]))),
+      ("==", time_of(() => a == b)),
+      ("subdivides", time_of(() => a.subdivides(b))),
+      ("common_refinement", time_of(() => a.common_refinement(b))),
+      ("common_coarsening", time_of(() => a.common_coarsening(b))),
+      ("changes_to", time_of(() => a.changes_to(b))),
+      ("pair_counts", time_of(() => a.pair_counts(b))),
+      ("variation_of_information", time_of(() => a.variation_of_information(b))),
+      ("fewest_moves", time_of(() => check_moves(shape, a.fewest_moves(b)))),
     ] {
       times_slower = taken.micros() / building.micros()
       report = "{name}, {shape}: {taken.ms()} ms, or {times_slower} times as long as building"
@@ -89,5 +85,5 @@ fn main() {
     }
   }
 
-  if not slow_calls.is_empty() { fail TooSlow { calls: slow_calls } }
+  if not slow_calls.is_empty() { fail TooSlow { name: slow_calls.join("; ") } }
 }

@@ -1,44 +1,31 @@
 // A wanted name for each of a million items. Its time is judged against that of `names`.
 import groupings { Grouping, NamedMove, Names, Plan }
 import random
+import ./harness { Limit, Trial, check, time_of, timed }
 
 const size = 1_000_000
 
 // It should take about twice as long at most. The scripts run side by side, so this leaves room for
 // a busy machine.
-const most_times_slower = 4
+const limit = Limit { most_times_slower: 4, tries: 3 }
 
 // Nearly all of the wanted rows are ignored, or nearly all name a group, or take a closing group's
 // name.
 type Shape = mostly_the_same | all_split | names_reused
 
-data WrongAnswer { name: Text }
-data TooSlow { name: Text }
-
-fn check(name: Str, is_right: Bool) {
-  if not is_right { fail WrongAnswer { name } }
-}
-
-fn timed_names(
+// Returns the names, if they came soon enough.
+fn wanted_names(
   name: Str,
   plan: Plan<Int>,
   rows: [(Int, Int)],
   wanted: [(Int, Int)],
 ) -> Names<Int, Int> {
   spare_names = List.filled_by(size, n => -1 - n)
-
-  // These calls take a fraction of a second, so one stall mustn't decide it.
-  for _ in 0..3 {
-    start = Clock.monotonic()
-    _ = plan.names(rows, spare_names)
-    middle = Clock.monotonic()
-    names = plan.names_with_wanted(rows, wanted)
-    (usual, taken) = (middle - start, Clock.monotonic() - middle)
-    Console.print("{name}: {taken.ms()} ms, against {usual.ms()} ms")
-    if taken <= usual * most_times_slower { return names }
-  }
-
-  fail TooSlow { name }
+  limit.enforce(name, () => {
+    usual = time_of(() => plan.names(rows, spare_names))
+    (answer, taken) = timed(() => plan.names_with_wanted(rows, wanted))
+    Trial { answer, taken, usual }
+  })
 }
 
 // Half of one group leaves it, each item for a new group of its own.
@@ -47,7 +34,7 @@ fn check_half_a_million_new_groups() {
   second = Grouping.by_key(items, n => if n < size / 2 { 0 } else { n })
   (rows, wanted) = (items.map(n => (n, 0)), items.map(n => (n, n + 1)))
 
-  names = timed_names("half split", Grouping.one_group(items).plan_to(second), rows, wanted)
+  names = wanted_names("half split", Grouping.one_group(items).plan_to(second), rows, wanted)
   check("the rows", names.rows == rows[..500_000] + wanted[500_000..])
   check("the moves", names.moves.size == 500_000)
   check("the last move", names.moves.last() == NamedMove { item: 999_999, from: 0, to: 1_000_000 })
@@ -78,7 +65,7 @@ fn check_shape(shape: Shape, edit rng: random.Rng) {
   plan = Grouping.of_labels(rows).plan_to(Grouping.of_labels(wanted))
   rng.shuffle(edit rows)
 
-  names = timed_names("{shape}", plan, rows, wanted)
+  names = wanted_names("{shape}", plan, rows, wanted)
   check("the rows, {shape}", Grouping.of_labels(names.rows) == plan.second)
 
   (moves, new_groups, wanted_for) = (plan.moves(), Set.of(plan.new_groups()), Map.of_pairs(wanted))
