@@ -125,7 +125,7 @@ pub spec fn Grouping.is_listed_once(self, lists: [List<List<T>>]) -> Bool {
     every group in groups { not group.is_empty() and group.all_distinct(item => item) }
   }
 
-  // Two items are together exactly when they're in the same place. An item is only together with
+  // Two items are together exactly when they're in the same entry. An item is only together with
   // itself if the grouping has it, so this rules out strangers too.
   has_whole_groups = every i, groups in lists {
     every j, other_groups in lists {

@@ -1,5 +1,8 @@
 // Finds the most positions that two numberings agree on. The search in pairing.stet isn't proved,
 // so its answer is checked here on every call.
+//
+// That search sees the overlaps as a matrix. So where its answer is read, a row is one of the first
+// numbering's groups, and a column is one of the second's.
 
 part proofs/prices
 
@@ -23,9 +26,9 @@ pub fn most_staying(first: Numbering, second: Numbering, pinned: [Size]) -> List
 
   // A group with a pinned position can only pair with that position's other group. That leaves
   // their overlap with no rival, so the best pairing has it.
-  (row_pins, column_pins) = (first.first_among(pinned), second.first_among(pinned))
+  (first_pins, second_pins) = (first.first_among(pinned), second.first_among(pinned))
   var overlaps = first.overlaps(second)
-  overlaps.retain(overlap => row_pins[overlap.first] == column_pins[overlap.second])
+  overlaps.retain(overlap => first_pins[overlap.first] == second_pins[overlap.second])
 
   best = Pairing.best(overlaps, first.group_count(), second.group_count())
   stays = List.filled_by(first.size(), at => {
@@ -54,7 +57,7 @@ pub fn most_staying(first: Numbering, second: Numbering, pinned: [Size]) -> List
     // A position that can stay along with the pinned ones is in an overlap that wasn't left out.
     prove every at, mark in marks {
       if mark {
-        row_pins[first.group_at[at]] == column_pins[second.group_at[at]]
+        first_pins[first.group_at[at]] == second_pins[second.group_at[at]]
       }
     }
 
@@ -89,13 +92,13 @@ pub fn disputed_pins(first: Numbering, second: Numbering, pinned: [Size]) -> (Si
 
   claim if result is none { agree_on(first, second, pinned) }
 
-  (row_pins, column_pins) = (first.first_among(pinned), second.first_among(pinned))
+  (first_pins, second_pins) = (first.first_among(pinned), second.first_among(pinned))
   for at in pinned {
-    if row_pins[first.group_at[at]] is some(pin) and not second.together(pin, at) {
+    if first_pins[first.group_at[at]] is some(pin) and not second.together(pin, at) {
       return (pin, at)
     }
 
-    if column_pins[second.group_at[at]] is some(pin) and not first.together(pin, at) {
+    if second_pins[second.group_at[at]] is some(pin) and not first.together(pin, at) {
       return (pin, at)
     }
   }

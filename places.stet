@@ -30,10 +30,15 @@ pub fn Places.of(first: Numbering, second: Numbering, stays: [Bool]) -> Places {
   var anchors = copy first.firsts
   var carried_from: List<Size?> = List.filled(second.group_count(), none)
   for at, is_staying in stays {
-    invariant every row, anchor in anchors { anchor < stays.size and first.group_at[anchor] == row }
-    invariant every column, carried in carried_from {
-      if carried is some(row) {
-        row < anchors.size and stays[anchors[row]] and second.group_at[anchors[row]] == column
+    invariant every group, anchor in anchors {
+      anchor < stays.size and first.group_at[anchor] == group
+    }
+
+    invariant every second_group, carried in carried_from {
+      if carried is some(first_group) {
+        first_group < anchors.size
+          and stays[anchors[first_group]]
+          and second.group_at[anchors[first_group]] == second_group
       }
     }
 
@@ -41,16 +46,16 @@ pub fn Places.of(first: Numbering, second: Numbering, stays: [Bool]) -> Places {
       if stays[i] { carried_from[second.group_at[i]] == first.group_at[i] }
     }
 
-    (row, column) = (first.group_at[at], second.group_at[at])
-    if is_staying and carried_from[column] is none {
-      carried_from[column] = row
-      anchors[row] = at
+    (first_group, second_group) = (first.group_at[at], second.group_at[at])
+    if is_staying and carried_from[second_group] is none {
+      carried_from[second_group] = first_group
+      anchors[first_group] = at
     }
   }
 
   var place_of = List<Size>()
-  for column, carried in carried_from {
-    invariant place_of.size == column and anchors.size >= first.group_count()
+  for second_group, carried in carried_from {
+    invariant place_of.size == second_group and anchors.size >= first.group_count()
     invariant every earlier, place in place_of {
       place < anchors.size
         and second.group_at[anchors[place]] == earlier
@@ -58,10 +63,10 @@ pub fn Places.of(first: Numbering, second: Numbering, stays: [Bool]) -> Places {
     }
 
     place_of.push(carried else anchors.size)
-    if carried is none { anchors.push(second.firsts[column]) }
+    if carried is none { anchors.push(second.firsts[second_group]) }
   }
 
-  Places { ends_in: second.group_at.map(column => place_of[column]), anchors }
+  Places { ends_in: second.group_at.map(group => place_of[group]), anchors }
 }
 
 pub fn Places.count(self) -> Size { @anchors.size }

@@ -78,8 +78,8 @@ proof fn values_of_a_group<T: Key + Copy + Owned>(
   if end > 0 { values_of_a_group(items, inner, number, end - 1) }
 }
 
-// Two places in the lists hold the same group of `side` only if they're the same place.
-proof fn places_are_groups<T: Key + Copy + Owned>(
+// Two entries in the lists hold the same group of `side` only if they're the same entry.
+proof fn entries_are_groups<T: Key + Copy + Owned>(
   side: Grouping<T>,
   nested: [List<List<T>>],
   items: [T],
@@ -144,7 +144,7 @@ proof fn nesting_lists_each_group<T: Key + Copy + Owned>(
       }
     }
   } by {
-    places_are_groups(side, nested, items, inner, outer, i, j, m, n)
+    entries_are_groups(side, nested, items, inner, outer, i, j, m, n)
   }
 
   prove every number in 0..inner.group_count() {

@@ -19,7 +19,7 @@ spec fn are_aligned<T: Key + Copy + Owned>(
 }
 
 // The counts agree on the pairs of one item and an earlier one.
-proof fn rows_agree<T: Key + Copy + Owned>(
+proof fn earlier_pairs_agree<T: Key + Copy + Owned>(
   a: Grouping<T>,
   b: Grouping<T>,
   theirs: Numbering,
@@ -73,6 +73,6 @@ proof fn totals_agree<T: Key + Copy + Owned>(
 
   if size > 0 {
     totals_agree(a, b, theirs, common, size - 1)
-    rows_agree(a, b, theirs, common, size - 1)
+    earlier_pairs_agree(a, b, theirs, common, size - 1)
   }
 }

@@ -1,4 +1,5 @@
-// Why no more positions can stay than the total of any prices that cover every overlap.
+// Why no more positions can stay than the total of any prices that cover every overlap. As in
+// pairing.stet, a row is one of the first numbering's groups, and a column is one of the second's.
 
 part of matching
 
