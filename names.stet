@@ -198,7 +198,7 @@ pub fn Plan.names_with_wanted<T: Key + Copy + Owned, Name: Key + Copy>(
 // group's is. The first grouping's names come first, in the order of its groups.
 fn Plan.name_position(self, at: Size, new_names: [Size]) -> Size {
   place = @places.ends_in[at]
-  if place < @first.group_count() { place } else { new_names[place - @first.group_count()] }
+  if @places.new_index(place) is some(new) { new_names[new] } else { place }
 }
 
 // Puts `start`, `start + 1` and so on where a number is missing.

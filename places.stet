@@ -3,10 +3,11 @@
 import ./matching
 import ./numbering { Numbering }
 
-// A place is a group that exists at some point on the way from one numbering to another. The
-// first's groups are the places with their own numbers, and the new groups follow, in the order of
+// A place is a group that exists at some point on the way from one numbering to another. The old
+// places are the first's groups, and have the same numbers. The new groups follow, in the order of
 // their first positions.
 pub type Places {
+  old_count: Size,
   // The place that each position ends up in.
   pub readonly ends_in: List<Size>,
   // A position that stands for each place: the first that stays in it, or else its first.
@@ -66,10 +67,26 @@ pub fn Places.of(first: Numbering, second: Numbering, stays: [Bool]) -> Places {
     if carried is none { anchors.push(second.firsts[second_group]) }
   }
 
-  Places { ends_in: second.group_at.map(group => place_of[group]), anchors }
+  Places {
+    old_count: first.group_count(),
+    ends_in: second.group_at.map(group => place_of[group]),
+    anchors,
+  }
 }
 
 pub fn Places.count(self) -> Size { @anchors.size }
+
+pub fn Places.new_count(self) -> Size { @count() - @old_count }
+
+pub fn Places.is_new(self, place: Size) -> Bool { place >= @old_count }
+
+// Which of the new groups this place is, counting from 0, or none if it's an old one.
+pub fn Places.new_index(self, place: Size) -> Size? {
+  if @is_new(place) { place - @old_count } else { none }
+}
+
+// The anchor of each new group.
+pub fn Places.new_anchors(self) -> [Size] { @anchors[@old_count..] }
 
 // Whether any position ends up in this place. If none does, it's a group that closes.
 pub fn Places.lasts(self, place: Size) -> Bool {
@@ -78,9 +95,10 @@ pub fn Places.lasts(self, place: Size) -> Bool {
   @ends_in[@anchors[place]] == place
 }
 
-// Whether the first places are this numbering's groups, and each anchor stands for its place.
+// Whether the old places are this numbering's groups, and each anchor stands for its place.
 pub spec fn Places.start_from(self, first: Numbering) -> Bool {
   @ends_in.size == first.size()
+    and @old_count == first.group_count()
     and @anchors.size >= first.group_count()
     and every place, at in @anchors {
       at < first.size()

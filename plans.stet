@@ -157,7 +157,7 @@ pub fn Plan.new_groups(self) -> List<Size> {
   claim result.all_distinct(group => group)
   claim every group: Size { result.has(group) == @keeps_nobody_in(@second, group) }
 
-  groups = @places.anchors[@first.group_count()..].map(at => @second_group_at(at))
+  groups = @places.new_anchors().map(at => @second_group_at(at))
   prove every group: Size {
     if @keeps_nobody_in(@second, group) { groups.has(group) }
   } by {
@@ -166,8 +166,7 @@ pub fn Plan.new_groups(self) -> List<Size> {
     spec place = @places.ends_in[@first.members.position(item) else 0]
     prove @second.group_index(@first.members.key_at(@places.anchors[place])) == group
     prove not @stays(@first.members.key_at(@places.anchors[place]))
-    prove place >= @first.group_count()
-    prove groups[place - @first.group_count()] == group
+    prove @places.new_index(place) is some(new) and groups[new] == group
   }
 
   groups
@@ -253,7 +252,7 @@ Plan<T> is Equal {
 // item that stays, so the words are true at every stage.
 fn Plan.describe<T: Key + Copy + Owned + Shown>(self, place: Size) -> Text {
   item = shown(@first.members.key_at(@places.anchors[place]))
-  if place >= @first.group_count() { return "{item}'s new group" }
+  if @places.is_new(place) { return "{item}'s new group" }
   if @places.lasts(place) { "{item}'s group" } else { "{item}'s old group" }
 }
 

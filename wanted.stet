@@ -42,21 +42,21 @@ fn Plan.choices<T: Key + Copy + Owned, Name: Key + Copy>(
 
   ends_in = positions.map(at => @places.ends_in[at])
 
-  var first_rows: List<Size?> = List.filled(@places.count() - @first.group_count(), none)
+  var first_rows: List<Size?> = List.filled(@places.new_count(), none)
   for row, place in reverse ends_in {
     invariant every new, found in first_rows {
       if found is some(i) {
-        row <= i < wanted.size and ends_in[i] == @first.group_count() + new
+        row <= i < wanted.size and @places.new_index(ends_in[i]) == new
       }
     }
 
     invariant every i in row..wanted.size {
-      if ends_in[i] >= @first.group_count() {
-        first_rows[ends_in[i] - @first.group_count()] is some(first) and first <= i
+      if @places.new_index(ends_in[i]) is some(new) {
+        first_rows[new] is some(first) and first <= i
       }
     }
 
-    if place >= @first.group_count() { first_rows[place - @first.group_count()] = row }
+    if @places.new_index(place) is some(new) { first_rows[new] = row }
   }
 
   first_rows.map(found => found.map(row => Choice { row, name: wanted[row].1 }))
@@ -95,18 +95,19 @@ fn Plan.give_wanted<T: Key + Copy + Owned, Name: Key + Copy>(
   }
 
   claim if succeeds {
-    result.size == @places.count() - @first.group_count() and @are_free(result, names.size)
+    result.size == @places.new_count() and @are_free(result, names.size)
   }
 
   claim if succeeds {
     every new, found in result {
-      (found is none) == every row in wanted { @place_of(row.0) != @first.group_count() + new }
+      (found is none) == every row in wanted { @new_index_of(row.0) != new }
     }
   }
 
   claim if succeeds {
     every row in deciding {
-      result.get(@place_of(row.0) - @first.group_count()) is some(some(at))
+      @new_index_of(row.0) is some(new)
+        and result.get(new) is some(some(at))
         and names.key_at(at) == row.1
     }
   }
@@ -147,7 +148,7 @@ fn Plan.give_wanted<T: Key + Copy + Owned, Name: Key + Copy>(
     }
 
     at = names.position(name) else panic("it was already there")
-    is_old = at < @first.group_count()
+    is_old = not @places.is_new(at)
     if is_old and @places.lasts(at) {
       spec stayer = @first.members.key_at(@places.anchors[at])
       prove @stays(stayer) and @place_of(stayer) == at and old_names.position(name) == at

@@ -8,25 +8,29 @@ spec fn Plan.place_of(self, item: T) -> Int {
   @places.ends_in.get(at) else -1
 }
 
+// Which of the new groups an item ends up in, if it's one of them.
+spec fn Plan.new_index_of(self, item: T) -> Size? {
+  at = @first.members.position(item) else return none
+  place = @places.ends_in.get(at) else return none
+  @places.new_index(place)
+}
+
 // Whether there's a choice for just the new groups that have a wanted row, and it's their first.
 spec fn Plan.are_choices<T: Key + Copy + Owned, Name: Key + Copy>(
   self,
   wanted: [(T, Name)],
   choices: [Choice<Name>?],
 ) -> Bool {
-  start = @first.group_count()
-  choices.size == @places.count() - start
+  choices.size == @places.new_count()
     and every new, choice in choices {
       if choice is some(made) {
         made.row < wanted.size
-          and @place_of(wanted[made.row].0) == start + new
+          and @new_index_of(wanted[made.row].0) == new
           and wanted[made.row].1 == made.name
       }
     }
     and every i, row in wanted {
-      if @place_of(row.0) >= start {
-        choices[@place_of(row.0) - start] is some(made) and made.row <= i
-      }
+      if @new_index_of(row.0) is some(new) { choices[new] is some(made) and made.row <= i }
     }
 }
 
@@ -36,16 +40,17 @@ spec fn Plan.are_free(self, given: [Size?], size: Int) -> Bool {
   every j, found in given {
     if found is some(at) {
       at < size
-        and (at >= @first.group_count() or not @places.lasts(at))
+        and (@places.is_new(at) or not @places.lasts(at))
         and every i in 0..j { given[i] != found }
     }
   }
 }
 
-// The new groups are the places after the first grouping's groups.
+// The new places are the second grouping's groups that nobody stays in, and each of its groups is
+// one place.
 proof fn places_tell_groups<T: Key + Copy + Owned>(plan: Plan<T>) {
   claim every item: T {
-    (plan.place_of(item) >= plan.first.group_count())
+    (plan.new_index_of(item) is not none)
       == (plan.second.group_index(item) is some(group) and plan.keeps_nobody_in(plan.second, group))
   }
 
@@ -70,7 +75,8 @@ proof fn choices_decide<T: Key + Copy + Owned, Name: Key + Copy>(
 
   claim every i, row in wanted {
     if plan.decides(wanted, i) {
-      choices.get(plan.place_of(row.0) - plan.first.group_count()) is some(some(made))
+      plan.new_index_of(row.0) is some(new)
+        and choices.get(new) is some(some(made))
         and made.row == i
     }
   }
@@ -82,10 +88,9 @@ proof fn counts_the_unnamed<T: Key + Copy + Owned, Name: Key + Copy>(
   wanted: [(T, Name)],
   given: [Size?],
 ) {
-  require given.size == plan.places.count() - plan.first.group_count()
+  require given.size == plan.places.new_count()
   require every new, found in given {
-    (found is none)
-      == every row in wanted { plan.place_of(row.0) != plan.first.group_count() + new }
+    (found is none) == every row in wanted { plan.new_index_of(row.0) != new }
   }
 
   claim given.count(at => at is none)
@@ -95,7 +100,7 @@ proof fn counts_the_unnamed<T: Key + Copy + Owned, Name: Key + Copy>(
   prove every new, group in groups {
     (given[new] is none) == not plan.has_a_row(wanted, group)
   } by {
-    anchor = plan.first.members.key_at(plan.places.anchors[plan.first.group_count() + new])
+    anchor = plan.first.members.key_at(plan.places.new_anchors()[new])
     prove plan.second.group_index(anchor) == group
   }
 }
@@ -115,7 +120,8 @@ proof fn given_names_are_free<T: Key + Copy + Owned, Name: Key + Copy>(
   }
 
   require every row in plan.deciding_rows(wanted) {
-    given.get(plan.place_of(row.0) - plan.first.group_count()) is some(some(at))
+    plan.new_index_of(row.0) is some(new)
+      and given.get(new) is some(some(at))
       and names.key_at(at) == row.1
   }
 
@@ -128,14 +134,15 @@ proof fn given_names_are_free<T: Key + Copy + Owned, Name: Key + Copy>(
   // A staying item's name is at the position of a group that lasts, and no wanted name is.
   prove every row in rows {
     if plan.stays(row.0) {
-      names.position(row.1) is some(at) and at < plan.first.group_count() and plan.places.lasts(at)
+      names.position(row.1) is some(at) and not plan.places.is_new(at) and plan.places.lasts(at)
     }
   }
 
   prove every row in deciding {
     names.position(row.1) is some(at)
-      and given[plan.place_of(row.0) - plan.first.group_count()] == at
-      and (at >= plan.first.group_count() or not plan.places.lasts(at))
+      and plan.new_index_of(row.0) is some(new)
+      and given[new] == at
+      and (plan.places.is_new(at) or not plan.places.lasts(at))
   }
 
   // Equal names have one position, which is only given to one group.
