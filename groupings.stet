@@ -2,8 +2,8 @@
 
 pub module
 
-part changes, distances, names, plans, wanted
-part proofs/choices, proofs/listings, proofs/nesting, proofs/pairs, proofs/spares
+part changes, distances, names, naming, plans, wanted
+part proofs/choices, proofs/clashes, proofs/listings, proofs/nesting, proofs/pairs, proofs/spares
 
 import math
 import ./matching

@@ -139,97 +139,14 @@ pub fn Plan.names_with_wanted<T: Key + Copy + Owned, Name: Key + Copy>(
     }
   }
 
-  var names = @first.group_names(rows)
-  given = @give_wanted(edit names, wanted)
-  proof places_tell_groups(self)
-  proof counts_the_unnamed(self, wanted, given)
-  prove every row in rows {
-    @first.group_index(row.0) is some(group) and names.key_at(group) == row.1
-  }
+  old_names = @first.group_names(rows)
+  choices = @choices(wanted)
+  var naming = give_chosen(old_names, choices)
+  proof naming_follows_rows(self, rows, wanted, spare_names, choices, naming)
 
-  prove @can_grant(rows, wanted) by { given_names_are_free(self, rows, wanted, names, given) }
-
-  first_spare = names.size
-  needed = first_spare + given.count(at => at is none)
-  spec taken = names
-  spec used = rows + @deciding_rows(wanted)
-  prove every name: Name { taken.has(name) == used.any(row => row.1 == name) }
-  for done, name in spare_names {
-    invariant first_spare <= names.size <= needed
-      and every at in 0..taken.size { names.key_at(at) == taken.key_at(at) }
-    invariant every other: Name {
-      names.has(other) == (taken.has(other) or spare_names[..done].has(other))
-    }
-
-    invariant names.size == taken.size + count_usable(spare_names, used, done)
-
-    proof usable_names_only_grow(spare_names, used, done, spare_names.size)
-    if names.size == needed { break }
-    names.add(name)
-  }
-
-  if names.size < needed { fail TooFewNames { missing: needed - names.size } }
-
-  new_names = fill_gaps(given, first_spare)
-  prove every at in 0..@first.size() {
-    @name_position(Size(at), new_names) < names.size
-      and (@name_position(Size(at), new_names) == @first.numbering.group_at[at])
-        == (@places.ends_in[at] == @first.numbering.group_at[at])
-  }
-
-  prove every row in @deciding_rows(wanted) {
-    @first.members.position(row.0) is some(at)
-      and names.key_at(@name_position(Size(at), new_names)) == row.1
-  }
-
-  Names {
-    rows: List.filled_by(@first.size(), at => {
-      (copy @first.members.key_at(at), copy names.key_at(@name_position(at, new_names)))
-    }),
-    moves: @moving_positions().map(at => NamedMove {
-      item: @first.members.key_at(at),
-      from: names.key_at(@first.numbering.group_at[at]),
-      to: names.key_at(@name_position(at, new_names)),
-    }),
-  }
-}
-
-// Where the name that this position ends up with is among all the names, given where each new
-// group's is. The first grouping's names come first, in the order of its groups.
-fn Plan.name_position(self, at: Size, new_names: [Size]) -> Size {
-  place = @places.ends_in[at]
-  if @places.new_index(place) is some(new) { new_names[new] } else { place }
-}
-
-// Puts `start`, `start + 1` and so on where a number is missing.
-fn fill_gaps(numbers: [Size?], start: Size) -> List<Size> {
-  claim result.size == numbers.size
-  claim every i, number in numbers {
-    if number is some(given) {
-      result[i] == given
-    } else {
-      start <= result[i] < start + numbers.count(other => other is none)
-    }
-  }
-
-  claim every j in 0..numbers.size {
-    every i in 0..j {
-      if numbers[i] is none and numbers[j] is none { result[i] < result[j] }
-    }
-  }
-
-  var filled = List<Size>(), next = start
-  for done, number in numbers {
-    invariant filled.size == done and next == start + numbers[..done].count(other => other is none)
-    invariant every i in 0..done {
-      if numbers[i] is some(given) { filled[i] == given } else { start <= filled[i] < next }
-    }
-
-    filled.push(number else next)
-    if number is none { next += 1 }
-  }
-
-  filled
+  @refuse_clashes(naming, wanted, choices)
+  naming.give_spares(spare_names)
+  @apply_names(naming)
 }
 
 // Returns the groups' names in order, if the rows describe this grouping.

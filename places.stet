@@ -95,6 +95,9 @@ pub fn Places.lasts(self, place: Size) -> Bool {
   @ends_in[@anchors[place]] == place
 }
 
+// Whether there's an old group with this number, and it lasts.
+pub fn Places.carries_on(self, number: Size) -> Bool { not @is_new(number) and @lasts(number) }
+
 // Whether the old places are this numbering's groups, and each anchor stands for its place.
 pub spec fn Places.start_from(self, first: Numbering) -> Bool {
   @ends_in.size == first.size()

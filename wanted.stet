@@ -42,6 +42,8 @@ fn Plan.choices<T: Key + Copy + Owned, Name: Key + Copy>(
 
   ends_in = positions.map(at => @places.ends_in[at])
 
+  // This goes backwards so that a group's first row is the last to be written, which saves
+  // reading whether the group already has one.
   var first_rows: List<Size?> = List.filled(@places.new_count(), none)
   for row, place in reverse ends_in {
     invariant every new, found in first_rows {
@@ -60,117 +62,6 @@ fn Plan.choices<T: Key + Copy + Owned, Name: Key + Copy>(
   }
 
   first_rows.map(found => found.map(row => Choice { row, name: wanted[row].1 }))
-}
-
-// Adds the new groups' wanted names to `names`, which starts as those of the first grouping's
-// groups. Returns where each new group's name is in it, or none if the group needs a spare name.
-fn Plan.give_wanted<T: Key + Copy + Owned, Name: Key + Copy>(
-  self,
-  edit names: Set<Name>,
-  wanted: [(T, Name)],
-) -> List<Size?> fails CantName<T> {
-  from wanted
-
-  proved require names.size == @first.group_count()
-  spec old_names = old names
-  spec deciding = @deciding_rows(wanted)
-  claim fails :unknown(_) == wanted.any(row => not @first.has(row.0))
-  claim if fails :unknown(item) { not @first.has(item) and wanted.any(row => row.0 == item) }
-  claim if fails :taken(a, b) {
-    not @second.together(a, b) and any row in deciding {
-      row.0 == a
-        and (deciding.has((b, row.1)) or (@stays(b) and old_names.position(row.1) == @place_of(b)))
-    }
-  }
-
-  claim if succeeds {
-    names.size >= old_names.size
-      and every at in 0..old_names.size { names.key_at(at) == old_names.key_at(at) }
-  }
-
-  claim if succeeds {
-    every name: Name {
-      names.has(name) == (old_names.has(name) or deciding.any(row => row.1 == name))
-    }
-  }
-
-  claim if succeeds {
-    result.size == @places.new_count() and @are_free(result, names.size)
-  }
-
-  claim if succeeds {
-    every new, found in result {
-      (found is none) == every row in wanted { @new_index_of(row.0) != new }
-    }
-  }
-
-  claim if succeeds {
-    every row in deciding {
-      @new_index_of(row.0) is some(new)
-        and result.get(new) is some(some(at))
-        and names.key_at(at) == row.1
-    }
-  }
-
-  choices = @choices(wanted)
-  proof places_tell_groups(self)
-  proof choices_decide(self, wanted, choices)
-  names.reserve(choices.count(choice => choice is not none))
-
-  var given: List<Size?> = List.filled(choices.size, none)
-  var is_reused = List.filled(@first.group_count(), false)
-  for new, choice in choices {
-    invariant names.size >= old_names.size
-      and every at in 0..old_names.size { names.key_at(at) == old_names.key_at(at) }
-    invariant given.size == choices.size and is_reused.size == old_names.size
-    invariant @are_free(given, names.size)
-    invariant every i, found in given {
-      if i < new and choices[i] is some(made) {
-        found is some(at) and names.key_at(at) == made.name
-      } else {
-        found is none
-      }
-    }
-
-    invariant every at in old_names.size..names.size {
-      deciding.any(row => row.1 == names.key_at(at))
-    }
-
-    invariant every at in 0..names.size {
-      given.has(Size(at)) == (at >= old_names.size or is_reused[at])
-    }
-
-    Choice { row, name } = choice else continue
-    prove deciding.has(wanted[row]) and wanted[row].1 == name
-    if names.add(name) {
-      given[new] = names.size - 1
-      continue
-    }
-
-    at = names.position(name) else panic("it was already there")
-    is_old = not @places.is_new(at)
-    if is_old and @places.lasts(at) {
-      spec stayer = @first.members.key_at(@places.anchors[at])
-      prove @stays(stayer) and @place_of(stayer) == at and old_names.position(name) == at
-      fail :taken(wanted[row].0, @first.members.key_at(@places.anchors[at]))
-    }
-
-    // A closing group's name is free, but only once.
-    if is_old and not is_reused[at] {
-      is_reused[at] = true
-    } else if given.find(at) is some(earlier) and choices[earlier] is some(rival) {
-      prove deciding.has(wanted[rival.row]) and wanted[rival.row].1 == name
-      fail :taken(wanted[row].0, wanted[rival.row].0)
-    }
-
-    given[new] = at
-  }
-
-  prove every name: Name {
-    if old_names.position(name) is some(at) { names.key_at(at) == name and names.has(name) }
-  }
-
-  given
 }
 
 // Whether this wanted row is the first that has an item of some new group.

@@ -1,15 +1,57 @@
-// Why `names` can stop reading spare names once it has enough.
+// Why `give_spares` gives each group a name of its own, and counts the missing names exactly.
 
 part of groupings
 
-proof fn usable_names_only_grow<T: Key + Copy + Owned, Name: Key + Copy>(
+// Whether this only adds to `before`, by giving groups that had no name an unused one each.
+spec fn Naming.adds_to<Name: Key + Copy>(self, before: Naming<Name>) -> Bool {
+  begins_with(@used, before.used)
+    and @given.size == before.given.size
+    and every new, found in @given {
+      if before.given[new] is some(at) {
+        found == at
+      } else if found is some(at) {
+        before.used.size <= at < @used.size and every other in 0..@given.size {
+          if other != new and before.given[other] is none { @given[other] != found }
+        }
+      }
+    }
+}
+
+// Whether it does so for all of them.
+spec fn Naming.completes<Name: Key + Copy>(self, before: Naming<Name>) -> Bool {
+  @adds_to(before) and every found in @given { found is not none }
+}
+
+// How many different names there are among the first `end` spare ones that aren't in the set.
+spec fn count_unused<Name: Key + Copy>(spare_names: [Name], used: Set<Name>, end: Int) -> Int {
+  name = spare_names.get(end - 1) else return 0
+  is_unused = not spare_names[..end - 1].has(name) and not used.has(name)
+  count_unused(spare_names, used, end - 1) + Int(is_unused)
+}
+
+// So `give_spares` can stop reading spare names once it has enough.
+proof fn unused_names_only_grow<Name: Key + Copy>(
   spare_names: [Name],
-  rows: [(T, Name)],
+  used: Set<Name>,
   done: Int,
   end: Int,
 ) {
   require 0 <= done <= end <= spare_names.size
-  claim count_usable(spare_names, rows, done) <= count_usable(spare_names, rows, end)
+  claim count_unused(spare_names, used, done) <= count_unused(spare_names, used, end)
 
-  if end > done { usable_names_only_grow(spare_names, rows, done, end - 1) }
+  if end > done { unused_names_only_grow(spare_names, used, done, end - 1) }
+}
+
+// Skipping the names in the set is the same as skipping those of the rows that it was made from.
+proof fn unused_names_are_usable<T: Key + Copy + Owned, Name: Key + Copy>(
+  spare_names: [Name],
+  used: Set<Name>,
+  rows: [(T, Name)],
+  end: Int,
+) {
+  require 0 <= end <= spare_names.size
+  require every name: Name { used.has(name) == rows.any(row => row.1 == name) }
+  claim count_unused(spare_names, used, end) == count_usable(spare_names, rows, end)
+
+  if end > 0 { unused_names_are_usable(spare_names, used, rows, end - 1) }
 }
