@@ -80,7 +80,7 @@ pub fn Grouping.fewest_moves(self, other: Grouping<T>) -> Int fails DifferentIte
     }
   } by {
     spec marks = items.map(item => staying.has(item))
-    prove matching.can_stay(@numbering, theirs, marks)
+    agreeing_items_can_stay(self, other, theirs, staying, marks)
     prove @count_outside(staying) == @size() - marks.count(mark => mark)
   }
 

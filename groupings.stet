@@ -3,7 +3,8 @@
 pub module
 
 part changes, distances, names, naming, plans, wanted
-part proofs/choices, proofs/clashes, proofs/listings, proofs/nesting, proofs/pairs, proofs/spares
+part proofs/choices, proofs/clashes, proofs/listings, proofs/nesting, proofs/pairs
+part proofs/positions, proofs/spares
 
 import math
 import ./matching
@@ -385,14 +386,7 @@ pub fn Grouping.restricted_to(self, items: [T]) -> Grouping<T> {
 fn Grouping.align(self, other: Grouping<T>) -> Numbering fails DifferentItems<T> {
   claim succeeds == @has_same_items(other)
   claim if fails difference { @differs_by(other, difference) }
-  claim if succeeds { result.size() == @size() }
-  claim if succeeds {
-    every i in 0..@size() {
-      every j in 0..@size() {
-        result.together(i, j) == other.together(@members.key_at(i), @members.key_at(j))
-      }
-    }
-  }
+  claim if succeeds { is_numbering_of(other, @items(), result) }
 
   var labels = List<Size>()
   for at in 0..@size() {
@@ -410,6 +404,8 @@ fn Grouping.align(self, other: Grouping<T>) -> Numbering fails DifferentItems<T>
   }
 
   proof pigeonhole(@members.keys(), item => item, other.members.keys())
+  prove @has_same_items(other)
+  prove every at, item in @items() { other.group_index(item) == labels[at] }
   Numbering.of(labels)
 }
 

@@ -106,12 +106,7 @@ pub fn Numbering.first_among(self, positions: [Size]) -> List<Size?> {
 // The common refinement.
 pub fn Numbering.meet(self, other: Numbering) -> Numbering {
   require other.size() == @size()
-  claim result.size() == @size()
-  claim every i in 0..@size() {
-    every j in 0..@size() {
-      result.together(i, j) == (@together(i, j) and other.together(i, j))
-    }
-  }
+  claim result.is_meet_of(self, other)
 
   Numbering.of(List.filled_by(@size(), at => (@group_at[at], other.group_at[at])))
 }
@@ -215,6 +210,15 @@ pub spec fn Numbering.is_within(self, labels: [Size]) -> Bool {
   labels.size == @group_at.size and every i in 0..labels.size {
     every j in 0..labels.size {
       if @group_at[i] == @group_at[j] { labels[i] == labels[j] }
+    }
+  }
+}
+
+// Whether this has two positions together exactly when both of the others do.
+pub spec fn Numbering.is_meet_of(self, first: Numbering, second: Numbering) -> Bool {
+  @size() == first.size() and @size() == second.size() and every i in 0..@size() {
+    every j in 0..@size() {
+      @together(i, j) == (first.together(i, j) and second.together(i, j))
     }
   }
 }

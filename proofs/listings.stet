@@ -52,22 +52,3 @@ proof fn lists_the_moves<T: Key + Copy + Owned>(plan: Plan<T>, positions: [Size]
 
   if end > 0 { lists_the_moves(plan, positions, end - 1) }
 }
-
-// If two groupings agree on some items, then their numberings agree on those items' positions.
-proof fn agreeing_items_can_stay<T: Key + Copy + Owned>(
-  a: Grouping<T>,
-  b: Grouping<T>,
-  theirs: Numbering,
-  staying: [T],
-  marks: [Bool],
-) {
-  require a.agrees_on(b, staying), marks == a.items().map(item => staying.has(item))
-  require theirs.size() == a.size(),
-    every i in 0..a.size() {
-      every j in 0..a.size() {
-        theirs.together(i, j) == b.together(a.members.key_at(i), a.members.key_at(j))
-      }
-    }
-
-  claim matching.can_stay(a.numbering, theirs, marks)
-}

@@ -41,20 +41,6 @@ spec fn is_nested<T: Key + Copy + Owned>(
   }
 }
 
-// `inner` is `side`'s grouping of the positions in `items`.
-spec fn is_numbering_of<T: Key + Copy + Owned>(
-  side: Grouping<T>,
-  items: [T],
-  inner: Numbering,
-) -> Bool {
-  inner.size() == items.size
-    and items.all_distinct(item => item)
-    and every item: T { side.has(item) == items.has(item) }
-    and every i in 0..items.size {
-      every j in 0..items.size { inner.together(i, j) == side.together(items[i], items[j]) }
-    }
-}
-
 // A group's list has exactly the items at its positions, once each.
 proof fn values_of_a_group<T: Key + Copy + Owned>(
   items: [T],

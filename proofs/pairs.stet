@@ -2,22 +2,6 @@
 
 part of groupings
 
-// `theirs` is b's grouping of a's positions, and `common` is that of their common refinement.
-spec fn are_aligned<T: Key + Copy + Owned>(
-  a: Grouping<T>,
-  b: Grouping<T>,
-  theirs: Numbering,
-  common: Numbering,
-) -> Bool {
-  items = a.members.keys()
-  theirs.size() == a.size() and common.size() == a.size() and every i in 0..a.size() {
-    every j in 0..a.size() {
-      theirs.together(i, j) == b.together(items[i], items[j])
-        and common.together(i, j) == (a.numbering.together(i, j) and theirs.together(i, j))
-    }
-  }
-}
-
 // The counts agree on the pairs of one item and an earlier one.
 proof fn earlier_pairs_agree<T: Key + Copy + Owned>(
   a: Grouping<T>,
@@ -26,7 +10,8 @@ proof fn earlier_pairs_agree<T: Key + Copy + Owned>(
   common: Numbering,
   at: Int,
 ) {
-  require are_aligned(a, b, theirs, common), 0 <= at < a.size()
+  require is_numbering_of(b, a.items(), theirs), common.is_meet_of(a.numbering, theirs)
+  require 0 <= at < a.size()
 
   spec both = a.count_earlier(b, at, true, true)
   spec first = a.count_earlier(b, at, true, false)
@@ -60,7 +45,8 @@ proof fn totals_agree<T: Key + Copy + Owned>(
   common: Numbering,
   size: Int,
 ) {
-  require are_aligned(a, b, theirs, common), 0 <= size <= a.size()
+  require is_numbering_of(b, a.items(), theirs), common.is_meet_of(a.numbering, theirs)
+  require 0 <= size <= a.size()
 
   spec both = range_list(0, size).sum(at => a.count_earlier(b, at, true, true))
   spec first = range_list(0, size).sum(at => a.count_earlier(b, at, true, false))
