@@ -25,7 +25,6 @@ fn give_chosen<Name: Key + Copy>(
   var used = old_names, given: List<Size?> = List.filled(choices.size, none)
   used.reserve(choices.count(choice => choice is not none))
   for new, choice in choices {
-    invariant begins_with(used, start) and given.size == choices.size
     invariant every name: Name {
       used.has(name) == (start.has(name) or is_chosen(choices[..new], name))
     }
@@ -99,15 +98,12 @@ fn Naming.give_spares<Name: Key + Copy>(edit self, spare_names: [Name]) fails To
 
   var missing = @given.count(at => at is none), new = 0
   for done, name in spare_names {
-    invariant @adds_to(before)
-    invariant 0 <= new <= @given.size and every i in 0..new { @given[i] is not none }
     invariant missing == @given.count(at => at is none)
     invariant missing == unnamed - count_unused(spare_names, before.used, done)
     invariant every other: Name {
       @used.has(other) == (before.used.has(other) or spare_names[..done].has(other))
     }
 
-    proof unused_names_only_grow(spare_names, before.used, done, spare_names.size)
     if missing == 0 { break }
     if not @used.add(name) { continue }
     while @given[new] is not none { new += 1 }

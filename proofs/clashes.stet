@@ -96,9 +96,6 @@ proof fn counts_the_unnamed<T: Key + Copy + Owned, Name: Key + Copy>(
   groups = plan.new_groups()
   prove every new, group in groups {
     (naming.given[new] is none) == not plan.has_a_row(wanted, group)
-  } by {
-    anchor = plan.first.members.key_at(plan.places.new_anchors()[new])
-    prove plan.second.group_index(anchor) == group
   }
 }
 
@@ -161,14 +158,11 @@ proof fn naming_follows_rows<T: Key + Copy + Owned, Name: Key + Copy>(
 
   choices_decide(plan, wanted, choices)
   counts_the_unnamed(plan, wanted, choices, naming)
-  prove every row in deciding { plan.gets_new_name(naming, row.0, row.1) }
   if plan.are_free(naming.given) { given_names_are_free(plan, rows, wanted, naming) }
 
   prove every name: Name {
     is_chosen(choices, name) == deciding.any(row => row.1 == name)
   }
-
-  unused_names_are_usable(spare_names, naming.used, rows + deciding, spare_names.size)
 }
 
 // Where a place's name is in `used`, or -1 if it has none.

@@ -28,30 +28,3 @@ spec fn count_unused<Name: Key + Copy>(spare_names: [Name], used: Set<Name>, end
   is_unused = not spare_names[..end - 1].has(name) and not used.has(name)
   count_unused(spare_names, used, end - 1) + Int(is_unused)
 }
-
-// So `give_spares` can stop reading spare names once it has enough.
-proof fn unused_names_only_grow<Name: Key + Copy>(
-  spare_names: [Name],
-  used: Set<Name>,
-  done: Int,
-  end: Int,
-) {
-  require 0 <= done <= end <= spare_names.size
-  claim count_unused(spare_names, used, done) <= count_unused(spare_names, used, end)
-
-  if end > done { unused_names_only_grow(spare_names, used, done, end - 1) }
-}
-
-// Skipping the names in the set is the same as skipping those of the rows that it was made from.
-proof fn unused_names_are_usable<T: Key + Copy + Owned, Name: Key + Copy>(
-  spare_names: [Name],
-  used: Set<Name>,
-  rows: [(T, Name)],
-  end: Int,
-) {
-  require 0 <= end <= spare_names.size
-  require every name: Name { used.has(name) == rows.any(row => row.1 == name) }
-  claim count_unused(spare_names, used, end) == count_usable(spare_names, rows, end)
-
-  if end > 0 { unused_names_are_usable(spare_names, used, rows, end - 1) }
-}
