@@ -14,26 +14,33 @@
 11. Each move and each refusal prints as exactly one line, whatever the items and names are, and never shows two different texts as the same characters.
 
 ## Other rules that a user would notice
+### Groupings
 - An empty list given to `of` adds no group. An item that's repeated within one group counts once.
 - A grouping may have no items. It then has no groups, and all its distances are 0.
-- Items are listed in the order in which they were first given, and groups in that of their first items. A result that's made from two groupings follows the first one's order, and a product's pairs with the same first half follow the second's. So equal groupings may list and print differently, and may name different pairs as evidence.
-- `by_key` calls the key once for each distinct item, in the order given.
+- A grouping holds at most 2^32 - 1 items, as a Set does. A larger product is refused before anything is built, and a product has no other limit.
+- Items are listed in the order in which they were first given, and groups in that of their first items. A result that's made from other groupings follows the first one's order, and a product's pairs with the same first half follow the second's. So equal groupings may list and print differently, and may name different pairs as evidence.
 - A grouping can't be a Map's key or a Set's item, since its `==` ignores that order.
-- `together` is false if either item isn't in the grouping.
+- `by_key` calls the key in the order of the items.
+- `together` is false if either item isn't in the grouping, and `restricted_to` ignores such items.
 - A grouping subdivides itself. The answer of `subdivides` doesn't print, so an importer matches it and words it.
-- `restricted_to` ignores items in its list that the grouping doesn't have.
-- A grouping holds at most 2^32 - 1 items, as a Set does. A larger product fails with `ProductTooLarge`, before anything is built. A product has no other limit.
-- In a plan, a group of the first carries on as one group of the second, and no two as the same one. It only carries on if some item stays in it. An item stays if its group carries on as the one that holds it in the second, and every other item moves once.
-- Where plans tie, any may be given, but the same input always gives the same one. The order and repeats of the items that must stay make no difference to it.
+- A change is unchanged if no items were parted or joined, split if some were only parted, merged if some were only joined, and tangled if both happened.
+
+### Plans
+- No two groups carry on as the same one. An item stays if its group carries on as the one that holds it in the second grouping, and every other item moves once.
+- The order and repeats of the items that must stay make no difference to a plan.
+- Parts that share no group are searched separately, so they take about as long together as apart.
 - A plan's lists follow the first grouping's order, with new groups in the order in which moves first reach them.
-- A plan prints nothing but its moves, so one with no moves prints as empty text. A line calls a group that carries on after the first item that stays in it, and a closing or a new one after its first item. The result of `names` prints the same lines with the names, and not its rows.
-- In deciding what to quote, white space and control characters are Unicode's. So a zero-width space or a mark of text direction doesn't call for quotes.
-- Moves and refusals escape the line breaks U+0085, U+2028 and U+2029, as `\u{85}`, `\u{2028}` and `\u{2029}`. Groupings and changes don't.
 - Two plans are equal if their groupings are equal and the same items move.
 - A plan is refused first for different items, then for a listed item that the groupings don't have, and then for two listed items that can't both stay.
 - In a stage, items that join the same new group are together, and a closing group lasts until its last item leaves. Listed items that have no move, or are unknown, are ignored.
-- A group that carries on keeps its name. A new group takes the name in the first wanted row that has one of its items. Its later rows, and those for items that end up in a group that carries on, are ignored.
-- A wanted name may be that of a group that closes, so partway through a plan both groups may go by it.
-- The other new groups take spare names in order, skipping any that a new group takes as its wanted name, that's already taken or that the rows use, even for a group that closes. A name that's only in ignored wanted rows isn't skipped.
+
+### Names
+- A spare name is skipped if it's a repeat, if any new group takes it as its wanted name, or if the rows use it, even for a group that closes. A name that's only in ignored wanted rows isn't skipped.
 - Names are refused first for rows that don't describe the first grouping, then for a wanted name whose item the groupings don't have, then for a wanted name that's taken, and then for too few spare names.
 - A row that's repeated counts once, and the names afterwards have one row for each item, in the first grouping's order.
+
+### Printed text
+- A plan prints nothing but its moves, so one with no moves prints as empty text. A line calls a group that carries on after the first item that stays in it, and a closing or a new one after its first item. The result of `names` prints the same lines with the names, and not its rows.
+- Moves and refusals put an item or a name of any type in double quotes, with a grouping's escapes, if its printed text is empty, begins with a double quote, begins or ends with white space, or has a line break or a control character. The values that they hold are as they were given.
+- White space and control characters are Unicode's. So a no-break space at either end calls for quotes, and a zero-width space or a mark of text direction doesn't.
+- Moves and refusals escape the line breaks U+0085, U+2028 and U+2029, as `\u{85}`, `\u{2028}` and `\u{2029}`. Groupings and changes don't.
