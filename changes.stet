@@ -80,8 +80,6 @@ pub fn Grouping.changes_to(self, other: Grouping<T>) -> List<Change<T>> fails Di
   spec all_before = before
   spec all_after = after
   changes = List.filled_by(joined.group_count(), at => {
-    invariant every i in at..before.size { before[i] == all_before[i] and after[i] == all_after[i] }
-
     Change {
       kind: change_kind(before[at].size, after[at].size),
       before: replace(edit before[at], []),

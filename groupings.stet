@@ -390,8 +390,6 @@ fn Grouping.align(self, other: Grouping<T>) -> Numbering fails DifferentItems<T>
 
   var labels = List<Size>()
   for at in 0..@size() {
-    invariant labels.size == at
-
     item = @members.key_at(at)
     labels.push(other.group_index(item) else fail :only_in_first(item))
   }

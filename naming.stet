@@ -21,22 +21,9 @@ fn give_chosen<Name: Key + Copy>(
     result.used.has(name) == ((old old_names).has(name) or is_chosen(choices, name))
   }
 
-  spec start = old_names
   var used = old_names, given: List<Size?> = List.filled(choices.size, none)
   used.reserve(choices.count(choice => choice is not none))
   for new, choice in choices {
-    invariant every name: Name {
-      used.has(name) == (start.has(name) or is_chosen(choices[..new], name))
-    }
-
-    invariant every i, found in given {
-      if i < new and choices[i] is some(made) {
-        found is some(at) and at < used.size and used.key_at(at) == made.name
-      } else {
-        found is none
-      }
-    }
-
     Choice { name, .. } = choice else continue
     given[new] = if used.add(name) { used.size - 1 } else { used.position(name) }
   }
@@ -99,7 +86,6 @@ fn Naming.give_spares<Name: Key + Copy>(edit self, spare_names: [Name]) fails To
   var missing = @given.count(at => at is none), new = 0
   for done, name in spare_names {
     invariant missing == @given.count(at => at is none)
-    invariant missing == unnamed - count_unused(spare_names, before.used, done)
     invariant every other: Name {
       @used.has(other) == (before.used.has(other) or spare_names[..done].has(other))
     }

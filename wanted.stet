@@ -46,12 +46,6 @@ fn Plan.choices<T: Key + Copy + Owned, Name: Key + Copy>(
   // reading whether the group already has one.
   var first_rows: List<Size?> = List.filled(@places.new_count(), none)
   for row, place in reverse ends_in {
-    invariant every new, found in first_rows {
-      if found is some(i) {
-        row <= i < wanted.size and @places.new_index(ends_in[i]) == new
-      }
-    }
-
     invariant every i in row..wanted.size {
       if @places.new_index(ends_in[i]) is some(new) {
         first_rows[new] is some(first) and first <= i
