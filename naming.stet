@@ -52,6 +52,7 @@ fn Plan.refuse_clashes<T: Key + Copy + Owned, Name: Key + Copy>(
       and every at, seen in is_seen { seen == naming.given[..new].has(Size(at)) }
     invariant @are_free(naming.given[..new])
 
+    // If this is an old group's name, then `at` is that group's index too.
     at = found else continue
     if @places.carries_on(at) {
       stayer = @first.members.key_at(@places.anchors[at])
