@@ -86,6 +86,7 @@ fn Naming.give_spares<Name: Key + Copy>(edit self, spare_names: [Name]) fails To
 
   var missing = @given.count(at => at is none), new = 0
   for done, name in spare_names {
+    invariant 0 <= new <= @given.size and every i in 0..new { @given[i] is not none }
     invariant missing == @given.count(at => at is none)
     invariant every other: Name {
       @used.has(other) == (before.used.has(other) or spare_names[..done].has(other))

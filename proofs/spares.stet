@@ -2,7 +2,8 @@
 
 part of groupings
 
-// Whether this only adds to `before`, by giving groups that had no name an unused one each.
+// Whether this only adds to `before`, by giving groups that had no name an unused one each, in
+// order.
 spec fn Naming.adds_to<Name: Key + Copy>(self, before: Naming<Name>) -> Bool {
   begins_with(@used, before.used)
     and @given.size == before.given.size
@@ -10,8 +11,8 @@ spec fn Naming.adds_to<Name: Key + Copy>(self, before: Naming<Name>) -> Bool {
       if before.given[new] is some(at) {
         found == at
       } else if found is some(at) {
-        before.used.size <= at < @used.size and every other in 0..@given.size {
-          if other != new and before.given[other] is none { @given[other] != found }
+        before.used.size <= at < @used.size and every earlier in 0..new {
+          if before.given[earlier] is none { @given[earlier] is some(other) and other < at }
         }
       }
     }
