@@ -402,7 +402,6 @@ fn Grouping.align(self, other: Grouping<T>) -> Numbering fails DifferentItems<T>
   }
 
   proof pigeonhole(@members.keys(), item => item, other.members.keys())
-  prove @has_same_items(other)
   prove every at, item in @items() { other.group_index(item) == labels[at] }
   Numbering.of(labels)
 }

@@ -89,10 +89,6 @@ proof fn counts_the_unnamed<T: Key + Copy + Owned, Name: Key + Copy>(
   claim naming.given.count(at => at is none)
     == plan.new_groups().count(group => not plan.has_a_row(wanted, group))
 
-  prove every new, found in naming.given {
-    (found is none) == every row in wanted { plan.new_index_of(row.0) != new }
-  }
-
   groups = plan.new_groups()
   prove every new, group in groups {
     (naming.given[new] is none) == not plan.has_a_row(wanted, group)
